@@ -1,0 +1,14 @@
+# Notes
+
+## Open questions
+- **What makes two different folders the same case?** The spec doesn't say. Here it's having exactly the same name. So a copy that was given another name, such as `ada (copy)`, is a case of its own, and two applicants whose folders have one name are reported as one copied case.
+- **Which stage does a copied case belong to?** The survey doesn't guess. The case adds one to the total, and widens the range of each stage that has one of its folders.
+- **Which moves are forward?** Moves that go both ways don't settle that, so the file of moves says it with its arrows.
+
+## Rules that must always hold
+1. Each case adds exactly one to the total, however often it's seen, and however many copies it has.
+2. A case that's there for the whole survey, and only moves forward, is never missed.
+3. Two folders are called duplicates only if they have different identities, and both are confirmed present.
+4. Every stage where a backward move could hide a case is listed again.
+5. A stage's count is never more certain than what was seen: a case that may be in several stages widens the range of each.
+6. The survey never changes the desk.
