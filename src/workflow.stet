@@ -26,8 +26,8 @@ pub type Invalid = line(number: Int, Mistake) | no_stages
 pub Invalid is Shown {
   fn text(self) -> LogLine {
     match self {
-      :line(number, mistake) => "line {number}: {mistake.message}"
-      :no_stages => "it names no stages"
+      :line(number, mistake) => "line {number} of the moves: {mistake.message}"
+      :no_stages => "the moves name no stages"
     }
   }
 }
