@@ -1,0 +1,94 @@
+// Turns sightings of folders into cases, and counts those. A stage here is its position in the
+// plan.
+
+// What the file system knows a folder by, wherever it's moved and whatever it's called. A deleted
+// folder's inode is soon given to a new one, so `born` tells them apart, where it can be read.
+pub data Identity { device: Int, inode: Int, born: Int? }
+
+pub data Sighting { name: Text, identity: Identity }
+
+// A folder's latest name, and the earliest and furthest stages in which it was seen.
+pub data Folder { name: Text, earliest: Size, furthest: Size } where earliest <= furthest
+
+pub type Census { pub readonly folders: Map<Identity, Folder> = Map() }
+
+pub fn Census.new() -> Census { Census {} }
+
+// Records one sweep, which has a listing for each stage.
+pub fn Census.record(edit self, listings: [List<Sighting>]) {
+  // It holds each folder that's ever been seen, and no other.
+  claim every identity: Identity {
+    @folders.has(identity) == ((old @folders).has(identity) or is_listed(listings, identity))
+  }
+
+  for stage, listing in listings {
+    invariant every identity: Identity {
+      @folders.has(identity)
+        == ((old @folders).has(identity) or is_listed(listings[..stage], identity))
+    }
+
+    @record_listing(stage, listing)
+  }
+}
+
+pub spec fn is_listed(listings: [List<Sighting>], identity: Identity) -> Bool {
+  any listing in listings {
+    any sighting in listing { sighting.identity == identity }
+  }
+}
+
+fn Census.record_listing(edit self, stage: Size, listing: [Sighting]) {
+  claim every identity: Identity {
+    @folders.has(identity)
+      == ((old @folders).has(identity) or any sighting in listing { sighting.identity == identity })
+  }
+
+  for sighting in listing {
+    @folders[sighting.identity] = seen_in(stage, sighting.name, @folders.get(sighting.identity))
+  }
+}
+
+fn seen_in(stage: Size, name: Str, known: Folder?) -> Folder {
+  // No stage in which the folder was seen is forgotten.
+  claim result.earliest <= stage <= result.furthest
+  claim if known is some(folder) {
+    result.earliest <= folder.earliest and folder.furthest <= result.furthest
+  }
+
+  folder = known else return Folder { name, earliest: stage, furthest: stage }
+  Folder { name, earliest: min(folder.earliest, stage), furthest: max(folder.furthest, stage) }
+}
+
+// Returns each case's folders, by its name. A case has several if it's been copied.
+pub fn Census.cases(self) -> Map<Text, List<Folder>> {
+  // Each folder belongs to the case of its name, and to no other.
+  claim every _, folder in @folders { result.get(folder.name) is some(case) and case.has(folder) }
+  claim every name, case in result {
+    case.size > 0 and every folder in case { folder.name == name and @folders.values().has(folder) }
+  }
+
+  @folders.values().group_by(folder => folder.name)
+}
+
+// How many cases were in a stage and no other, and how many may have been there.
+pub data Count { low: Size, high: Size }
+
+pub fn count_in(stage: Size, cases: [List<Folder>]) -> Count {
+  Count {
+    low: cases.count(case => case.all(folder => folder.earliest == stage == folder.furthest)),
+    high: cases.count(case => case.any(folder => folder.earliest <= stage <= folder.furthest)),
+  }
+}
+
+// Wherever each case really was, among the places that one of its folders passed through, a stage's
+// true count is in its range.
+pub proof fn range_holds_the_truth(stage: Size, cases: [List<Folder>], places: [Size]) {
+  require places.size == cases.size
+  require every at, place in places {
+    any folder in cases[at] { folder.earliest <= place <= folder.furthest }
+  }
+
+  claim count_in(stage, cases).low
+    <= places.count(place => place == stage)
+    <= count_in(stage, cases).high
+}
