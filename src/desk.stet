@@ -1,0 +1,84 @@
+// The one way that a survey looks at the desk, and its provider for a real folder.
+import file_details
+import io
+import system { FileTime }
+import unix { FileInfo }
+import ./census { Identity, Sighting }
+
+pub port Desk {
+  // Returns a stage's case folders. A listing takes time, and a folder that arrives, leaves or is
+  // renamed meanwhile may or may not be in it. Every other folder of the stage is.
+  list(stage: Str) readonly -> List<Sighting> fails io.Error
+
+  // Returns the identity of the folder that has this name in the stage now.
+  find(stage: Str, name: Str) readonly -> Identity? fails io.Error
+
+  stamp(stage: Str) readonly -> Stamp fails io.Error
+}
+
+// The kernel sets a folder's change time whenever a name in it is added or removed, and no program
+// can put that time back. The device and inode show that the stage itself has been replaced.
+pub data Stamp { device: Int, inode: Int, changed: FileTime }
+
+// How long further changes may go on getting this same stamp. The kernel's coarsest clock ticks
+// every 10 ms, and a disk that keeps whole seconds may round to two of them, as FAT does.
+pub fn Stamp.blind_time(self) -> Duration {
+  if @changed.subsecond_nanos == 0 { 2s + 20ms } else { 20ms }
+}
+
+// A folder that has a subfolder for each stage.
+pub type OnDisk { top: io.Folder }
+
+pub fn open(path: Path) -> OnDisk { OnDisk { top: io.Folder.open_to_read(path) } }
+
+pub OnDisk is Desk {
+  fn list(self, stage: Str) -> List<Sighting> {
+    folder = @top.subfolder(stage)
+    entries = match FileInfo.read_folder(folder.handle) {
+      :ok(all) => all
+      :failed(reason) => fail @top.error(stage, reason)
+    }
+
+    var sightings = List<Sighting>()
+    for entry in entries {
+      name = entry.text()
+      if name.starts_with(".") { continue }
+      if identify(folder, name) is some(identity) { sightings.push(Sighting { name, identity }) }
+    }
+
+    sightings
+  }
+
+  fn find(self, stage: Str, name: Str) -> Identity? { identify(@top.subfolder(stage), name) }
+
+  fn stamp(self, stage: Str) -> Stamp {
+    metadata = file_details.metadata_of(@top.subfolder(stage))
+    Stamp { device: metadata.device, inode: metadata.inode, changed: metadata.changed }
+  }
+}
+
+// Returns none if the name has gone, or isn't a folder's. It opens the folder, so that each part of
+// the identity is of the same one, even if that moves meanwhile.
+fn identify(stage: io.Folder, name: Str) -> Identity? {
+  folder = stage.subfolder(name) catch e {
+    if e.reason is :missing | :not_folder | :link { return none }
+    if e.reason is :denied { return identify_unopened(stage, name) }
+    fail e
+  }
+
+  metadata = file_details.metadata_of(folder)
+  born = match FileInfo.id_of(folder.handle) {
+    :ok(id) => id.created
+    :unsupported => none
+    :failed(reason) => fail stage.error(name, reason)
+  }
+
+  Identity { device: metadata.device, inode: metadata.inode, born }
+}
+
+// Whoever counts the applicants needn't be allowed to read their papers.
+fn identify_unopened(stage: io.Folder, name: Str) -> Identity? {
+  stat = try stage.stat(name)
+  if stat.kind is not :folder { return none }
+  Identity { device: stat.device, inode: stat.inode, born: none }
+}

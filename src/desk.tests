@@ -1,0 +1,63 @@
+import file_details
+import io
+import system { FakeDisk }
+import tasks
+
+with Fs, Disk, FileInfo, FileControl = FakeDisk.new()
+
+// A desk whose one case, ada, is in the first of the stages a and b.
+fn small_desk() -> OnDisk {
+  io.make_folders("desk/a/ada")
+  io.make_folders("desk/b")
+  open("desk")
+}
+
+test "a folder keeps its identity when it's moved and renamed, and a new one has another" {
+  with Desk = small_desk() {
+    identity = Desk.list("a")[0].identity
+    io.rename("desk/a/ada", "desk/b/Ada")
+    expect Desk.list("b") == [Sighting { name: "Ada", identity }]
+    expect Desk.find("b", "Ada") == identity
+    expect Desk.find("a", "ada") is none
+
+    io.make_folders("desk/a/ada")
+    expect Desk.find("a", "ada") is some(other) and other != identity
+  }
+}
+
+test "files, links and hidden folders aren't cases" {
+  with Desk = small_desk() {
+    io.save("desk/b/notes.txt", "")
+    io.make_folders("desk/b/.Trash")
+    file_details.make_symlink("../a/ada", "desk/b/ada")
+    expect Desk.list("b").is_empty()
+    expect Desk.find("b", "ada") is none
+  }
+}
+
+test "a case that may not be read is still listed" {
+  with Desk = small_desk() {
+    file_details.chmod("desk/a/ada", 0)
+    expect Desk.list("a").map(sighting => sighting.name) == ["ada"]
+  }
+}
+
+test "a stage that can't be read isn't taken to be empty" {
+  with Desk = small_desk() {
+    expect Desk.list("c") fails io.Error { reason: :missing, .. }
+    file_details.chmod("desk/a", each(0, 0o400, 0o100))
+    expect Desk.list("a") fails io.Error { reason: :denied, .. }
+  }
+}
+
+test "a move changes the stamps of both stages, and work inside a case changes neither" {
+  with Desk = small_desk() {
+    (a, b) = (Desk.stamp("a"), Desk.stamp("b"))
+    _ = tasks.sleep(a.blind_time())
+    io.save("desk/a/ada/cv.txt", "")
+    expect Desk.stamp("a") == a and Desk.stamp("b") == b
+
+    io.rename("desk/a/ada", "desk/b/ada")
+    expect Desk.stamp("a") != a and Desk.stamp("b") != b
+  }
+}
