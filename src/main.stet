@@ -1,12 +1,18 @@
 import cli
 import io
+import ./desk { Desk }
 import ./plan
 import ./report
+import ./survey
 import ./workflow
+
+// A survey never changes the desk, or any other file.
+claim never uses files except [files.read]
 
 // Counts case folders while people move them between stages.
 type Command =
-  | plan(moves: cli.File)  // show the order in which the stages would be listed
+  | count(moves: cli.File, desk: cli.File)  // count the cases in each stage
+  | plan(moves: cli.File)                   // show the order in which the stages would be listed
 
 Command is cli.Cli
 
@@ -19,10 +25,18 @@ fn main() -> u8 {
 
 fn run(command: Command) -> u8 {
   match command {
+    :count(moves, top) => count(read_plan(moves.path()), top.path())
     :plan(moves) => {
       io.write_stdout(report.of_plan(read_plan(moves.path())))
       0
     }
+  }
+}
+
+fn count(stages: [plan.Stage], top: Path) -> u8 {
+  with Desk = desk.open(top) {
+    io.write_stdout(report.of_survey(stages, survey.run(stages)))
+    0
   }
 }
 

@@ -31,3 +31,22 @@ test "moves that can't be used are refused" with scenarios {
     )
   })
 }
+
+fn add_cases(paths: [Str]) {
+  for path in paths { write_file("desk/{path}/cv.txt", "") }
+}
+
+test "count shows each stage and the total" with scenarios {
+  with_tool(() => {
+    add_cases(["received/ada", "received/bo", "screened/cy", "offered/di"])
+    expect run_command("count moves desk")
+      == CommandResult { stdout: "received  2\nscreened  1\noffered   1\nTotal     4\n" }
+  })
+}
+
+test "there's no count if a stage is missing" with scenarios {
+  with_tool(() => {
+    add_cases(["received/ada", "offered/di"])
+    expect run_command("count moves desk") == refusal(`"desk/screened": no such file or folder`)
+  })
+}

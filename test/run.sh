@@ -18,3 +18,15 @@ expect 0 plan moves <<END
 2  screened  revisited
 3  offered   revisited
 END
+
+mkdir -p desk/received/ada desk/received/.Trash desk/screened desk/offered/bo
+mkdir "desk/received/$(printf 'not\377utf-8')"
+touch desk/received/notes.txt
+mkfifo desk/screened/pipe
+ln -s ../received/ada desk/screened/ada
+expect 0 count moves desk <<END
+received  2
+screened  0
+offered   1
+Total     3
+END

@@ -1,0 +1,77 @@
+// A fake desk, on which staff act in the middle of each of the survey's calls.
+import system { FileTime }
+import ./census { Identity, Sighting }
+import ./desk { Desk, Stamp }
+
+// Stages are named by their positions, from "0".
+pub data Placed { name: Text, inode: Int, stage: Int }
+
+// `put` creates a folder, or moves or renames the one that has its inode.
+pub type Action = put(Placed) | delete(inode: Int)
+
+pub type BusyDesk {
+  folders: List<Placed>,
+  script: List<List<Action>>,  // what happens during each call that's still to come
+  changed: Map<Int, FileTime> = Map(),
+  pub readonly history: List<List<Placed>>,  // every state that the desk has been in
+}
+
+pub fn BusyDesk.new(folders: [Placed], script: [List<Action>]) -> BusyDesk {
+  BusyDesk { folders, script, history: [folders] }
+}
+
+pub BusyDesk is Desk {
+  // This is the least that a listing may return: the folders that nobody touched meanwhile.
+  fn list(edit self, stage: Str) -> List<Sighting> {
+    start = @history.size - 1
+    @let_staff_act()
+    @folders
+      .filter(
+        folder => "{folder.stage}" == stage and @history[start..].all(state => state.has(folder))
+      )
+      .map(folder => Sighting { name: folder.name, identity: folder.identity() })
+  }
+
+  fn find(edit self, stage: Str, name: Str) -> Identity? {
+    @let_staff_act()
+    @folders.first_where(folder => "{folder.stage}" == stage and folder.name == name)?.identity()
+  }
+
+  fn stamp(edit self, stage: Str) -> Stamp {
+    @let_staff_act()
+    number = stage.to_int() else panic("a stage is named by its position")
+    Stamp { device: 1, inode: number, changed: @changed.get(number) else FileTime.from_nanos(1) }
+  }
+}
+
+fn Placed.identity(self) -> Identity { Identity { device: 1, inode: @inode, born: none } }
+
+fn BusyDesk.let_staff_act(edit self) {
+  if @script.is_empty() { return }
+  for action in @script.remove(0) {
+    match action {
+      :put(folder) => {
+        if @folders.any(other => other.name == folder.name and other.stage == folder.stage) {
+          continue
+        }
+
+        @lift(folder.inode)
+        @folders.push(folder)
+        @touch(folder.stage)
+      }
+      :delete(inode) => @lift(inode)
+    }
+
+    @history.push(@folders)
+  }
+}
+
+fn BusyDesk.lift(edit self, inode: Int) {
+  at = @folders.find_where(folder => folder.inode == inode) else return
+  @touch(@folders.remove(at).stage)
+}
+
+// Like the kernel's, this clock only ticks every 10 ms.
+fn BusyDesk.touch(edit self, stage: Int) {
+  @changed[stage] = FileTime.from_nanos(Clock.now().ms() / 10 * 10_000_000 + 1)
+}
