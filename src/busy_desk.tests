@@ -13,6 +13,7 @@ pub type BusyDesk {
   folders: List<Placed>,
   script: List<List<Action>>,  // what happens during each call that's still to come
   changed: Map<Int, FileTime> = Map(),
+  pub has_stuck_stamps: Bool = false,        // as on a network disk that caches them
   pub readonly history: List<List<Placed>>,  // every state that the desk has been in
 }
 
@@ -73,5 +74,6 @@ fn BusyDesk.lift(edit self, inode: Int) {
 
 // Like the kernel's, this clock only ticks every 10 ms.
 fn BusyDesk.touch(edit self, stage: Int) {
+  if @has_stuck_stamps { return }
   @changed[stage] = FileTime.from_nanos(Clock.now().ms() / 10 * 10_000_000 + 1)
 }

@@ -12,7 +12,19 @@ pub data Folder { name: Text, earliest: Size, furthest: Size } where earliest <=
 
 pub type Census { pub readonly folders: Map<Identity, Folder> = Map() }
 
-pub fn Census.new() -> Census { Census {} }
+pub fn Census.of(listings: [List<Sighting>]) -> Census {
+  claim every identity: Identity {
+    result.folders.has(identity) == is_listed(listings, identity)
+  }
+
+  var census = Census {}
+  census.record(listings)
+  census
+}
+
+pub spec fn Census.has_all(self, listing: [Sighting]) -> Bool {
+  every sighting in listing { @folders.has(sighting.identity) }
+}
 
 // Records one sweep, which has a listing for each stage.
 pub fn Census.record(edit self, listings: [List<Sighting>]) {

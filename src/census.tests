@@ -4,7 +4,7 @@ fn seen(name: Str, inode: Int, born: Int = 0) -> Sighting {
 
 // The total, and then each stage's range.
 fn counted(sweeps: [List<List<Sighting>>]) -> Text {
-  var census = Census()
+  var census = Census {}
   for listings in sweeps { census.record(listings) }
   cases = census.cases().values()
   counts = List.filled_by(sweeps[0].size, stage => count_in(stage, cases))

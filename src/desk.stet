@@ -6,8 +6,8 @@ import unix { FileInfo }
 import ./census { Identity, Sighting }
 
 pub port Desk {
-  // Returns a stage's case folders. A listing takes time, and a folder that arrives, leaves or is
-  // renamed meanwhile may or may not be in it. Every other folder of the stage is.
+  // Returns a stage's case folders, by name. A listing takes time, and a folder that arrives,
+  // leaves or is renamed meanwhile may or may not be in it. Every other folder of the stage is.
   list(stage: Str) readonly -> List<Sighting> fails io.Error
 
   // Returns the identity of the folder that has this name in the stage now.
@@ -46,6 +46,7 @@ pub OnDisk is Desk {
       if identify(folder, name) is some(identity) { sightings.push(Sighting { name, identity }) }
     }
 
+    sightings.sort_by(sighting => sighting.name[..])
     sightings
   }
 

@@ -11,8 +11,12 @@ claim never uses files except [files.read]
 
 // Counts case folders while people move them between stages.
 type Command =
-  | count(moves: cli.File, desk: cli.File)  // count the cases in each stage
-  | plan(moves: cli.File)                   // show the order in which the stages would be listed
+  | count(moves: cli.File, desk: cli.File, Count)  // count the cases in each stage
+  | plan(moves: cli.File)  // show the order in which the stages would be listed
+
+data Count {
+  sweeps: survey.Sweeps = 6,  // how many sweeps to make at most, if cases keep moving
+}
 
 Command is cli.Cli
 
@@ -25,7 +29,7 @@ fn main() -> u8 {
 
 fn run(command: Command) -> u8 {
   match command {
-    :count(moves, top) => count(read_plan(moves.path()), top.path())
+    :count(moves, top, options) => count(read_plan(moves.path()), top.path(), options.sweeps)
     :plan(moves) => {
       io.write_stdout(report.of_plan(read_plan(moves.path())))
       0
@@ -33,9 +37,9 @@ fn run(command: Command) -> u8 {
   }
 }
 
-fn count(stages: [plan.Stage], top: Path) -> u8 {
+fn count(stages: [plan.Stage], top: Path, max_sweeps: survey.Sweeps) -> u8 {
   with Desk = desk.open(top) {
-    io.write_stdout(report.of_survey(stages, survey.run(stages)))
+    io.write_stdout(report.of_survey(stages, survey.run(stages, max_sweeps)))
     0
   }
 }

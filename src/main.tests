@@ -50,3 +50,10 @@ test "there's no count if a stage is missing" with scenarios {
     expect run_command("count moves desk") == refusal(`"desk/screened": no such file or folder`)
   })
 }
+
+test "one sweep isn't enough" with scenarios {
+  with_tool(() => {
+    result = run_command("count moves desk --sweeps 1")
+    expect result.exit_code == 2 and result.stderr.contains("has to be at least 2")
+  })
+}

@@ -4,6 +4,11 @@ import ./census { Count }
 import ./plan { Stage }
 import ./survey { Survey }
 
+const unsettled_warning = """
+  Cases were still moving when the survey ended. One that kept moving back, or
+  that came or went meanwhile, may be missed, or counted where it no longer is.
+  """
+
 pub fn of_plan(stages: [Stage]) -> Text {
   var rows = List<List<Text>>()
   for at, stage in stages {
@@ -14,14 +19,17 @@ pub fn of_plan(stages: [Stage]) -> Text {
 }
 
 pub fn of_survey(stages: [Stage], survey: Survey) -> Text {
-  cases = survey.cases.values()
+  cases = survey.census.cases().values()
   var rows = List<List<Text>>()
   for at, stage in stages {
     rows.push([stage.name, count_text(census.count_in(at, cases))])
   }
 
   rows.push(["Total", "{cases.size}"])
-  unicode.format_table(rows, [:left, :right])
+
+  var text = unicode.format_table(rows, [:left, :right])
+  if not survey.is_settled { text.add("\n{unsettled_warning}\n") }
+  text
 }
 
 fn count_text(count: Count) -> Text {

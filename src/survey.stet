@@ -1,15 +1,77 @@
 // Lists the stages, in the plan's order, while cases move between them.
-import ./census { Census, Folder, Identity, Sighting }
-import ./desk { Desk }
+import tasks
+import ./census { Census, Identity, Sighting }
+import ./desk { Desk, Stamp }
 import ./plan { Stage }
 
-// `cases` has each case's folders, by its name.
-pub data Survey { cases: Map<Text, List<Folder>> }
+// The most sweeps to make. One alone could miss a case that moves back, and could never settle.
+pub type Sweeps = Int where it >= 2, "has to be at least 2"
 
-pub fn run(stages: [Stage]) -> Survey {
-  var seen = Census()
-  seen.record(sweep(stages))
-  Survey { cases: seen.cases() }
+// If the desk settled, the census is of that one moment. Otherwise it has all that any sweep saw.
+pub data Survey { census: Census, is_settled: Bool }
+
+pub fn run(stages: [Stage], max_sweeps: Sweeps) -> Survey {
+  // Unless the desk settles, no folder that any listing had is left out.
+  claim if succeeds and not result.is_settled {
+    every Desk.list(_) returned listing { result.census.has_all(listing) }
+  }
+
+  var stamps = read_stamps(stages)
+  wait_until_telling(stamps)
+  var listings = sweep(stages)
+  var seen = Census.of(listings)
+
+  for _ in 1..max_sweeps {
+    invariant every Desk.list(_) returned listing { seen.has_all(listing) }
+
+    earlier_stamps = replace(edit stamps, read_stamps(stages))
+    wait_until_telling(stamps)
+    latest = revisit(stages, listings, earlier_stamps)
+
+    // Neither test is enough. A case can dodge two sweeps alike, and a network disk's stamps may
+    // lag.
+    if latest == listings and read_stamps(stages) == stamps {
+      return Survey { census: Census.of(latest), is_settled: true }
+    }
+
+    seen.record(latest)
+    listings = latest
+  }
+
+  Survey { census: seen, is_settled: false }
+}
+
+fn read_stamps(stages: [Stage]) -> List<Stamp> { stages.map(stage => Desk.stamp(stage.name)) }
+
+// After this wait, any change to a stage gives it another stamp than it has here.
+fn wait_until_telling(stamps: [Stamp]) {
+  longest = stamps.map(stamp => stamp.blind_time()).max() else return
+  if tasks.sleep(longest) is not :woke { panic("nothing cancels a survey") }
+}
+
+// Sweeps again, but keeps the listing of a stage that can't hide a case and still has the stamp
+// that it had before that listing.
+fn revisit(stages: [Stage], listings: [List<Sighting>], stamps: [Stamp]) -> List<List<Sighting>> {
+  // Every stage that could hide a case is listed again, and nothing that's seen is thrown away.
+  claim if succeeds {
+    every stage in stages {
+      if stage.can_hide {
+        any Desk.list(name) returned _ { name == stage.name }
+      }
+    }
+  }
+
+  claim if succeeds {
+    every Desk.list(_) returned listing { result.has(listing) }
+  }
+
+  var latest = List<List<Sighting>>()
+  for at, stage in stages {
+    is_due = stage.can_hide or Desk.stamp(stage.name) != stamps[at]
+    latest.push(if is_due { Desk.list(stage.name) } else { listings[at] })
+  }
+
+  latest
 }
 
 fn sweep(stages: [Stage]) -> List<List<Sighting>> {
@@ -18,6 +80,10 @@ fn sweep(stages: [Stage]) -> List<List<Sighting>> {
     result.size == stages.size == Desk.list.calls.size and every at, call in Desk.list.calls {
       call.args.stage == stages[at].name and call.result == result[at]
     }
+  }
+
+  claim if succeeds {
+    every Desk.list(_) returned listing { result.has(listing) }
   }
 
   stages.map(stage => Desk.list(stage.name))

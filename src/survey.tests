@@ -1,4 +1,5 @@
 import ./busy_desk { Action, BusyDesk, Placed }
+import ./census { Folder }
 import ./plan
 import ./workflow
 
@@ -6,15 +7,77 @@ fn stages_of(moves: Str) -> List<Stage> { plan.make(workflow.parse(moves)) }
 
 fn ada_in(stage: Int) -> Placed { Placed { name: "ada", inode: 1, stage } }
 
-test "a case that moves on during every listing is caught at the end" {
-  with Desk = BusyDesk([ada_in(0)], [[:put(ada_in(1))], [:put(ada_in(2))]]) {
-    expect run(stages_of("0 -> 1 -> 2")).cases.keys() == ["ada"]
+// A script whose actions happen during the calls that have these numbers, counted from 0.
+fn during(calls: [(Int, Action)]) -> List<List<Action>> {
+  var script = List<List<Action>>()
+  for (call, action) in calls {
+    script.grow_to(call + 1, [])
+    script[call].push(action)
+  }
+
+  script
+}
+
+fn Survey.folders(self) -> List<Folder> { @census.folders.values() }
+
+fn ada_between(earliest: Size, furthest: Size) -> Folder {
+  Folder { name: "ada", earliest, furthest }
+}
+
+test "on a quiet desk, only the stages that could hide a case are listed again" {
+  with Desk = BusyDesk([ada_in(0)], []) {
+    expect run(stages_of("0 -> 1 <-> 2"), 6).is_settled
+    expect Desk.list.calls.map(call => call.args.stage).join(" ") == "0 1 2 1 2"
   }
 }
 
-test "a case that's seen in two stages is counted once" {
-  with Desk = BusyDesk([ada_in(0)], [[], [:put(ada_in(2))]]) {
-    expect run(stages_of("0 -> 1 -> 2")).cases.values()
-      == [[Folder { name: "ada", earliest: 0, furthest: 2 }]]
+test "a case that moves on during every listing is caught at the end" {
+  with Desk = BusyDesk([ada_in(0)], during([(3, :put(ada_in(1))), (4, :put(ada_in(2)))])) {
+    expect run(stages_of("0 -> 1 -> 2"), 2).folders() == [ada_between(2, 2)]
+  }
+}
+
+test "a case that's seen in two stages has a range, until the desk settles" {
+  (sweeps, earliest) = each((2, 0), (3, 2))
+  with Desk = BusyDesk([ada_in(0)], during([(4, :put(ada_in(2)))])) {
+    survey = run(stages_of("0 -> 1 -> 2"), sweeps)
+    expect survey.folders() == [ada_between(earliest, 2)]
+    expect survey.is_settled == (sweeps == 3)
+  }
+}
+
+test "a case that moves back is found, whenever it moves, and even if no stamp shows it" {
+  var desk = BusyDesk([ada_in(1)], during([(each(0..12), :put(ada_in(0)))]))
+  desk.has_stuck_stamps = each(false, true)
+  with Desk = edit desk {
+    expect run(stages_of("0 <-> 1"), each(2, 6)).census.cases().keys() == ["ada"]
+  }
+}
+
+test "two sweeps that a case has dodged alike don't settle the desk" {
+  script = during([(3, :put(ada_in(0))), (6, :put(ada_in(1))), (7, :put(ada_in(0)))])
+  with Desk = BusyDesk([ada_in(1)], script) {
+    expect run(stages_of("0 <-> 1"), 6).folders() == [ada_between(0, 0)]
+    expect Desk.list.calls[..4].all(call => call.result == [])
+  }
+}
+
+test "a move that isn't allowed is noticed by the stamps" {
+  with Desk = BusyDesk([ada_in(1)], during([(3, :put(ada_in(0)))])) {
+    expect run(stages_of("0 -> 1"), 6).folders() == [ada_between(0, 0)]
+  }
+}
+
+test "a change just after another isn't lost in the same tick of the clock" {
+  script = during([(0, :put(Placed { ..ada_in(0), name: "new" })), (1, :put(ada_in(0)))])
+  with Desk = BusyDesk([], script) {
+    expect run(stages_of("0"), 6).folders() == [ada_between(0, 0)]
+  }
+}
+
+test "a case that's deleted isn't counted once the desk settles" {
+  with Desk = BusyDesk([ada_in(0)], during([(2, :delete(1))])) {
+    survey = run(stages_of("0"), 6)
+    expect survey.is_settled and survey.folders().is_empty()
   }
 }
