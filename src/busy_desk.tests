@@ -2,12 +2,27 @@
 import system { FileTime }
 import ./census { Identity, Sighting }
 import ./desk { Desk, Stamp }
+import ./plan { Stage }
+import ./workflow
+
+pub fn stages_of(moves: Str) -> List<Stage> { plan.make(workflow.parse(moves)) }
 
 // Stages are named by their positions, from "0".
 pub data Placed { name: Text, inode: Int, stage: Int }
 
 // `put` creates a folder, or moves or renames the one that has its inode.
 pub type Action = put(Placed) | delete(inode: Int)
+
+// A script whose actions happen during the calls that have these numbers, counted from 0.
+pub fn during(calls: [(Int, Action)]) -> List<List<Action>> {
+  var script = List<List<Action>>()
+  for (call, action) in calls {
+    script.grow_to(call + 1, [])
+    script[call].push(action)
+  }
+
+  script
+}
 
 pub type BusyDesk {
   folders: List<Placed>,

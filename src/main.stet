@@ -1,6 +1,7 @@
 import cli
 import io
 import ./desk { Desk }
+import ./duplicates
 import ./plan
 import ./report
 import ./survey
@@ -20,6 +21,8 @@ data Count {
 
 Command is cli.Cli
 
+// Exit codes
+const copies_found: u8 = 1
 const trouble: u8 = 2
 
 fn main() -> u8 {
@@ -39,8 +42,10 @@ fn run(command: Command) -> u8 {
 
 fn count(stages: [plan.Stage], top: Path, max_sweeps: survey.Sweeps) -> u8 {
   with Desk = desk.open(top) {
-    io.write_stdout(report.of_survey(stages, survey.run(stages, max_sweeps)))
-    0
+    findings = survey.run(stages, max_sweeps)
+    copied = duplicates.find(stages, findings.census)
+    io.write_stdout(report.of_survey(stages, findings) + report.of_duplicates(copied))
+    if copied.is_empty() { 0 } else { copies_found }
   }
 }
 

@@ -57,3 +57,20 @@ test "one sweep isn't enough" with scenarios {
     expect result.exit_code == 2 and result.stderr.contains("has to be at least 2")
   })
 }
+
+test "a copied case counts once, and is named safely" with scenarios {
+  with_tool(() => {
+    add_cases(["received/ada", "screened/bo", "received/c\ny", "offered/c\ny"])
+    stdout = """
+      received  1 to 2
+      screened       1
+      offered   0 to 1
+      Total          3
+
+      Copied instead of moved:
+        c\u{fffd}y: received, offered
+
+      """
+    expect run_command("count moves desk") == CommandResult { exit_code: 1, stdout }
+  })
+}

@@ -1,6 +1,8 @@
 // What the commands print.
+import printf
 import unicode
 import ./census { Count }
+import ./duplicates { Duplicate }
 import ./plan { Stage }
 import ./survey { Survey }
 
@@ -34,4 +36,16 @@ pub fn of_survey(stages: [Stage], survey: Survey) -> Text {
 
 fn count_text(count: Count) -> Text {
   if count.low == count.high { "{count.low}" } else { "{count.low} to {count.high}" }
+}
+
+pub fn of_duplicates(duplicates: [Duplicate]) -> Text {
+  if duplicates.is_empty() { return "" }
+
+  var text = "\nCopied instead of moved:\n"
+  for duplicate in duplicates {
+    stages = duplicate.folders.map(folder => folder.stage).join(", ")
+    text.add(printf.replace_control_chars("  {duplicate.name}: {stages}") + "\n")
+  }
+
+  text
 }

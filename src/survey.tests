@@ -1,22 +1,7 @@
-import ./busy_desk { Action, BusyDesk, Placed }
+import ./busy_desk { BusyDesk, Placed, during, stages_of }
 import ./census { Folder }
-import ./plan
-import ./workflow
-
-fn stages_of(moves: Str) -> List<Stage> { plan.make(workflow.parse(moves)) }
 
 fn ada_in(stage: Int) -> Placed { Placed { name: "ada", inode: 1, stage } }
-
-// A script whose actions happen during the calls that have these numbers, counted from 0.
-fn during(calls: [(Int, Action)]) -> List<List<Action>> {
-  var script = List<List<Action>>()
-  for (call, action) in calls {
-    script.grow_to(call + 1, [])
-    script[call].push(action)
-  }
-
-  script
-}
 
 fn Survey.folders(self) -> List<Folder> { @census.folders.values() }
 

@@ -30,3 +30,14 @@ screened  0
 offered   1
 Total     3
 END
+
+cp -a desk/received/ada desk/offered/
+expect 1 count moves desk <<END
+received  1 to 2
+screened       0
+offered   1 to 2
+Total          3
+
+Copied instead of moved:
+  ada: received, offered
+END
