@@ -60,7 +60,7 @@ pub BusyDesk is Desk {
   }
 }
 
-fn Placed.identity(self) -> Identity { Identity { device: 1, inode: @inode, born: none } }
+pub fn Placed.identity(self) -> Identity { Identity { device: 1, inode: @inode, born: none } }
 
 fn BusyDesk.let_staff_act(edit self) {
   if @script.is_empty() { return }

@@ -1,0 +1,123 @@
+// Tries the rules of NOTES.md on generated desks, and judges them by what really happened there.
+import ./busy_desk { Action, BusyDesk, Placed, during, stages_of }
+import ./census
+import ./desk { Desk }
+import ./duplicates
+import ./survey
+
+type Small = Int where 0 <= it <= 3
+type Name = ada | bo | cy
+
+// `pause` is the number of the survey's calls that go by first. `folder` is an inode.
+data Step { pause: Small, folder: Small, deed: Deed }
+type Deed = drag(to: Small) | duplicate(to: Small) | rename(Name) | delete
+
+fn script(start: [Placed], steps: [Step]) -> List<List<Action>> {
+  var folders = copy start, actions = List<(Int, Action)>(), call = 0
+  for number, step in steps {
+    call += step.pause
+    edit folder = folders[step.folder]
+    action: Action = match step.deed {
+      :drag(stage) => {
+        folder.stage = stage
+        :put(folder)
+      }
+      :rename(name) => {
+        folder.name = name.name
+        :put(folder)
+      }
+      :duplicate(stage) => :put(Placed { name: folder.name, inode: start.size + number, stage })
+      :delete => {
+        // The next step for this folder makes a new one, since what's deleted never comes back.
+        :delete(replace(edit folder.inode, start.size + number))
+      }
+    }
+
+    actions.push((call, action))
+  }
+
+  during(actions)
+}
+
+fn four_cases(stages: [Small; 4]) -> List<Placed> {
+  List.filled_by(4, inode => Placed { name: "case {inode}", inode, stage: stages[inode] })
+}
+
+// How often a folder moved back or was renamed, or none if it didn't exist throughout.
+fn dodges(history: [List<Placed>], start: Placed) -> Int? {
+  var count = 0, before = start
+  for state in history {
+    now = try state.first_where(folder => folder.inode == start.inode)
+    if now.stage < before.stage or now.name != before.name { count += 1 }
+    before = now
+  }
+
+  count
+}
+
+test "whatever staff do, the survey agrees with the desk's history" (
+  places: [Small; 4],
+  steps: List<Step>,
+  extra_sweeps: Small,
+) {
+  start = four_cases(places)
+  stages = stages_of("0 -> 1 -> 2 <-> 3")
+  sweeps = 2 + extra_sweeps
+  var desk = BusyDesk(start, script(start, steps))
+  with Desk = edit desk {
+    findings = survey.run(stages, sweeps)
+    folders = findings.census.folders
+    cases = findings.census.cases()
+
+    // A folder can only be missed by dodging every sweep.
+    for folder in start {
+      if dodges(Desk.history, folder) is some(count) and count < sweeps {
+        expect folders.any((identity, _) => identity.inode == folder.inode)
+      }
+    }
+
+    // A settled survey is exactly right for one moment.
+    if findings.is_settled {
+      expect Desk.history.any(state => {
+        state.size == folders.size
+          and Set.of(state.map(each => each.name)).size == cases.size
+          and state.all(each => {
+            folders.get(each.identity()) == census.Folder {
+              name: each.name,
+              earliest: Size(each.stage),
+              furthest: Size(each.stage),
+            }
+          })
+      })
+    }
+
+    // Duplicates are different folders that existed at the same time.
+    for duplicate in duplicates.find(stages, findings.census) {
+      inodes = duplicate.folders.map(folder => folder.identity.inode)
+      expect Desk.history.any(state => state.count(each => inodes.has(each.inode)) == inodes.size)
+    }
+  }
+}
+
+test "if cases only move forward, the total is exact and the ranges all hold at one moment" (
+  places: [Small; 4],
+  moves: List<(Small, Small)>,
+  extra_sweeps: Small,
+) {
+  start = four_cases(places)
+  var reached = places, steps = List<Step>()
+  for (pause, folder) in moves {
+    reached[folder] = Small.of(reached[folder] + 1) else continue
+    steps.push(Step { pause, folder, deed: :drag(reached[folder]) })
+  }
+
+  var desk = BusyDesk(start, script(start, steps))
+  with Desk = edit desk {
+    cases = survey.run(stages_of("0 -> 1 -> 2 -> 3"), 2 + extra_sweeps).census.cases().values()
+    expect cases.size == 4
+    expect Desk.history.any(state => [0, 1, 2, 3].all(stage => {
+      count = census.count_in(stage, cases)
+      count.low <= state.count(folder => folder.stage == stage) <= count.high
+    }))
+  }
+}
