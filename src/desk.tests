@@ -61,3 +61,16 @@ test "a move changes the stamps of both stages, and work inside a case changes n
     expect Desk.stamp("a") != a and Desk.stamp("b") != b
   }
 }
+
+test "a failing disk never gives a listing that's short" {
+  with Desk = small_desk() {
+    calls_before_failure = each(0..=20)
+    Fs.failing_calls = [calls_before_failure]
+    listing = Desk.list("a") catch _ {
+      expect calls_before_failure < 20  // So no call was left out.
+      return
+    }
+
+    expect listing.size == 1
+  }
+}

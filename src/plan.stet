@@ -32,9 +32,18 @@ pub fn make(workflow: Workflow) -> List<Stage> {
     }
   }
 
+  // A stage that a backward move leads to can hide a case.
+  claim if succeeds {
+    every move in workflow.backward {
+      any stage in result { stage.name == workflow.stages[move.to] and stage.can_hide }
+    }
+  }
+
   exposed = hiding_places(workflow)
   order = listing_order(workflow)
   stages = order.map(at => Stage { name: workflow.stages[at], can_hide: exposed.has(at) })
+  prove every at in 0..workflow.stages.size { order.has(u32(at)) }
+  prove every move in workflow.backward { order.has(u32(move.to)) }
   prove every later in 0..order.size {
     every earlier in 0..later {
       comes_before(stages, workflow.stages[order[earlier]], workflow.stages[order[later]])
@@ -81,6 +90,8 @@ fn hiding_places(workflow: Workflow) -> List<u32> {
   }
 
   onward = stage_graph(workflow, workflow.forward.map(move => (move.from, move.to)))
+
+  // allow(slow-guard): it runs once, over the backward moves.
   onward.reachable(workflow.backward.map(move => move.to))
 }
 

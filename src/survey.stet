@@ -11,13 +11,18 @@ pub type Sweeps = Int where it >= 2, "has to be at least 2"
 pub data Survey { census: Census, is_settled: Bool }
 
 pub fn run(stages: [Stage], max_sweeps: Sweeps) -> Survey {
+  // However quiet the desk seems, there's a full sweep and a revisit.
+  claim if succeeds {
+    sweep(stages) returned _ and revisit(stages, _, _) returned _
+  }
+
   // Unless the desk settles, no folder that any listing had is left out.
   claim if succeeds and not result.is_settled {
     every Desk.list(_) returned listing { result.census.has_all(listing) }
   }
 
   var stamps = read_stamps(stages)
-  wait_until_telling(stamps)
+  wait_out_blind_time(stamps)
   var listings = sweep(stages)
   var seen = Census.of(listings)
 
@@ -25,11 +30,11 @@ pub fn run(stages: [Stage], max_sweeps: Sweeps) -> Survey {
     invariant every Desk.list(_) returned listing { seen.has_all(listing) }
 
     earlier_stamps = replace(edit stamps, read_stamps(stages))
-    wait_until_telling(stamps)
+    wait_out_blind_time(stamps)
     latest = revisit(stages, listings, earlier_stamps)
 
-    // Neither test is enough. A case can dodge two sweeps alike, and a network disk's stamps may
-    // lag.
+    // It takes both tests, since a case can dodge two sweeps in a row, and a network disk's stamps
+    // may lag.
     if latest == listings and read_stamps(stages) == stamps {
       return Survey { census: Census.of(latest), is_settled: true }
     }
@@ -44,7 +49,7 @@ pub fn run(stages: [Stage], max_sweeps: Sweeps) -> Survey {
 fn read_stamps(stages: [Stage]) -> List<Stamp> { stages.map(stage => Desk.stamp(stage.name)) }
 
 // After this wait, any change to a stage gives it another stamp than it has here.
-fn wait_until_telling(stamps: [Stamp]) {
+fn wait_out_blind_time(stamps: [Stamp]) {
   longest = stamps.map(stamp => stamp.blind_time()).max() else return
   if tasks.sleep(longest) is not :woke { panic("nothing cancels a survey") }
 }
