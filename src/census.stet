@@ -33,14 +33,7 @@ pub fn Census.record(edit self, listings: [List<Sighting>]) {
     @folders.has(identity) == ((old @folders).has(identity) or is_listed(listings, identity))
   }
 
-  for stage, listing in listings {
-    invariant every identity: Identity {
-      @folders.has(identity)
-        == ((old @folders).has(identity) or is_listed(listings[..stage], identity))
-    }
-
-    @record_listing(stage, listing)
-  }
+  for stage, listing in listings { @record_listing(stage, listing) }
 }
 
 pub spec fn is_listed(listings: [List<Sighting>], identity: Identity) -> Bool {

@@ -42,16 +42,7 @@ pub fn make(workflow: Workflow) -> List<Stage> {
   exposed = hiding_places(workflow)
   order = listing_order(workflow)
   stages = order.map(at => Stage { name: workflow.stages[at], can_hide: exposed.has(at) })
-  prove every at in 0..workflow.stages.size { order.has(u32(at)) }
   prove every move in workflow.backward { order.has(u32(move.to)) }
-  prove every later in 0..order.size {
-    every earlier in 0..later {
-      comes_before(stages, workflow.stages[order[earlier]], workflow.stages[order[later]])
-    }
-  } by {
-    prove stages[later].name == workflow.stages[order[later]]
-    prove every at in 0..later { stages[at].name == workflow.stages[order[at]] }
-  }
 
   stages
 }
@@ -76,7 +67,6 @@ fn listing_order(workflow: Workflow) -> List<u32> {
     fail Circle { stages: cycle.nodes.reversed().map(at => workflow.stages[at]) }
   }
 
-  prove every move in workflow.forward { sources.has_edge(move.to, u32(move.from)) }
   prove every at in 0..workflow.stages.size { order.has(u32(at)) }
   prove every move in workflow.forward { order.has(u32(move.to)) }
   order

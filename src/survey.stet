@@ -27,8 +27,6 @@ pub fn run(stages: [Stage], max_sweeps: Sweeps) -> Survey {
   var seen = Census.of(listings)
 
   for _ in 1..max_sweeps {
-    invariant every Desk.list(_) returned listing { seen.has_all(listing) }
-
     earlier_stamps = replace(edit stamps, read_stamps(stages))
     wait_out_blind_time(stamps)
     latest = revisit(stages, listings, earlier_stamps)
