@@ -12,3 +12,12 @@
 4. Every stage where a backward move could hide a case is listed again.
 5. A stage's count is never more certain than what was seen: a case that may be in several stages widens the range of each.
 6. The survey never changes the desk.
+
+## Other rules
+- Files, symbolic links and folders whose names begin with a dot aren't cases.
+- A case folder that the user may not open is still counted, by its device and inode alone.
+- A folder of the desk that the moves don't name isn't a stage, so a case that's moved there has left.
+- A stage that's missing, can't be read or is a symbolic link stops the count. It's never taken to be empty.
+- Forward moves that go in a circle are refused, and the circle is named.
+- A move to another disk is a copy and then a deletion, so it's reported as a copy while both folders exist.
+- Each sweep first waits 20 ms for the disk's clock to tick, or 2 seconds on a disk that keeps whole seconds.
