@@ -72,7 +72,13 @@ pub fn Census.cases(self) -> Map<Text, List<Folder>> {
     case.size > 0 and every folder in case { folder.name == name and @folders.values().has(folder) }
   }
 
+  claim every name, case in result { case.size == @folders_named(name) }
+
   @folders.values().group_by(folder => folder.name)
+}
+
+pub spec fn Census.folders_named(self, name: Str) -> Int {
+  @folders.values().count(folder => folder.name == name)
 }
 
 // How many cases were in a stage and no other, and how many may have been there.

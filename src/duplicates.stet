@@ -20,7 +20,31 @@ spec fn are_different(folders: [Found]) -> Bool {
 
 // Returns the confirmed duplicates, in order of name.
 pub fn find(stages: [Stage], census: Census) -> List<Duplicate> {
+  // Every name that two folders had is looked into.
+  claim if succeeds {
+    every _, folder in census.folders {
+      if census.folders_named(folder.name) >= 2 { confirm(stages, folder.name) returned _ }
+    }
+  }
+
+  // It reports all that it confirms, and nothing else.
+  claim if succeeds {
+    every confirm(_, _) returned outcome {
+      if outcome is some(duplicate) { result.has(duplicate) }
+    }
+  }
+
+  claim if succeeds {
+    every duplicate in result {
+      any confirm(_, _) returned outcome { outcome == duplicate }
+    }
+  }
+
   suspects = census.cases().filter((_, folders) => folders.size > 1).keys()
+  prove every _, folder in census.folders {
+    if census.folders_named(folder.name) >= 2 { suspects.has(folder.name) }
+  }
+
   suspects.sorted().filter_map(name => confirm(stages, name))
 }
 
@@ -29,6 +53,17 @@ fn confirm(stages: [Stage], name: Str) -> Duplicate? {
   claim if succeeds and result is some(duplicate) {
     duplicate.name == name and search.calls.size == 2 and every search(_, sought) returned found {
       sought == name and every folder in duplicate.folders { includes(found, folder.identity) }
+    }
+  }
+
+  // Any two folders that both searches find are enough.
+  claim every one: Identity, other: Identity {
+    if succeeds and (one.device != other.device or one.inode != other.inode) and result is none {
+      any search(searched, sought) returned found {
+        searched == stages
+          and sought == name
+          and not (includes(found, one) and includes(found, other))
+      }
     }
   }
 
@@ -45,6 +80,16 @@ fn search(stages: [Stage], name: Str) -> List<Found> {
     every folder in result {
       any Desk.find(stage, sought) returned identity {
         stage == folder.stage and sought == name and identity == folder.identity
+      }
+    }
+  }
+
+  claim if succeeds {
+    every stage in stages {
+      any Desk.find(place, sought) returned answer {
+        place == stage.name
+          and sought == name
+          and if answer is some(identity) { includes(result, identity) }
       }
     }
   }

@@ -41,6 +41,15 @@ fn run(command: Command) -> u8 {
 }
 
 fn count(stages: [plan.Stage], top: Path, max_sweeps: survey.Sweeps) -> u8 {
+  // Settled or not, the survey is searched for copies, and both are reported.
+  claim if succeeds {
+    last survey.run(stages, max_sweeps) returned findings
+      and last duplicates.find(stages, searched) returned copied
+      and identical(searched, findings.census)
+      and io.printed() == report.of_survey(stages, findings) + report.of_duplicates(copied)
+      and result == if copied.is_empty() { 0 } else { 1 }
+  }
+
   with Desk = desk.open(top) {
     findings = survey.run(stages, max_sweeps)
     copied = duplicates.find(stages, findings.census)

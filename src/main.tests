@@ -1,5 +1,5 @@
 // These tests run the real main on a simulated machine.
-import server/scenarios { CommandResult, run_command, write_file }
+import server/scenarios { CommandResult, run_command, start_command, wait, write_file }
 
 fn with_tool(scene: fn()) {
   moves = "received -> screened <-> offered\n"
@@ -72,5 +72,29 @@ test "a copied case counts once, and is named safely" with scenarios {
 
       """
     expect run_command("count moves desk") == CommandResult { exit_code: 1, stdout }
+  })
+}
+
+test "a desk that doesn't settle gets a warning, and its copies are still reported" with scenarios {
+  with_tool(() => {
+    add_cases(["received/ada", "screened/bo", "offered/cy"])
+    tool = start_command("count moves desk --sweeps 2")
+    wait(30ms)  // The sweeps come after 20 and 40 ms.
+    add_cases(["offered/ada"])
+
+    expect tool.wait_for_exit(10s) == 1
+    expect tool.stdout() == """
+      received  0 to 1
+      screened       1
+      offered   1 to 2
+      Total          3
+
+      Cases were still moving when the survey ended. One that kept moving back, or
+      that came or went meanwhile, may be missed, or counted where it no longer is.
+
+      Copied instead of moved:
+        ada: received, offered
+
+      """
   })
 }

@@ -1,5 +1,6 @@
 #!/usr/bin/env python3
 """Runs the built program, $PROGRAM, while other processes move real folders under it."""
+import collections
 import multiprocessing
 import os
 import random
@@ -9,19 +10,24 @@ import time
 STAGES = ["received", "screened", "offered"]
 CLERKS = 3
 CASES = 3000
+COPIES = 200
+
+Report = collections.namedtuple("Report", "total is_settled copied")
 
 
 def survey(desk, *options):
-    """Returns the total, and whether the desk settled. No test here makes a copy."""
+    """Returns the total, whether the desk settled, and the names of the copied cases."""
     command = [os.environ["PROGRAM"], "count", "moves", desk, *options]
     run = subprocess.run(command, capture_output=True, text=True, timeout=120)
-    assert run.returncode == 0, run
+    copies = run.stdout.partition("Copied instead of moved:\n")[2].splitlines()
+    assert run.returncode == (1 if copies else 0), run
     *counts, (total,) = [
         [int(word) for word in line.split() if word.isdigit()]
         for line in run.stdout.splitlines()[: len(STAGES) + 1]
     ]
     assert sum(count[0] for count in counts) <= total <= sum(count[-1] for count in counts), run
-    return total, "still moving" not in run.stdout
+    copied = {line.split(":")[0].strip() for line in copies}
+    return Report(total, "still moving" not in run.stdout, copied)
 
 
 def make_desk(desk, cases):
@@ -43,23 +49,63 @@ def clerk(desk, number, route, move):
         time.sleep(0.0005)
 
 
-def totals_while_moving(desk, route, move):
-    make_desk(desk, CASES)
+def start_clerks(desk, route, move):
     clerks = [
         multiprocessing.Process(target=clerk, args=(desk, number, route, move))
         for number in range(CLERKS)
     ]
     for process in clerks:
         process.start()
+    return clerks
 
+
+def totals_while_moving(desk, route, move):
+    make_desk(desk, CASES)
+    clerks = start_clerks(desk, route, move)
     results = []
     while any(process.is_alive() for process in clerks):
         results.append(survey(desk, "--sweeps", "2"))
 
     assert all(process.exitcode == 0 for process in clerks)
-    assert not all(is_settled for _, is_settled in results), "no survey met a move"
-    assert survey(desk) == (CASES, True)
-    return {total for total, _ in results}
+    assert not all(report.is_settled for report in results), "no survey met a move"
+    assert not any(report.copied for report in results), results
+    assert survey(desk) == Report(CASES, True, set())
+    return {report.total for report in results}
+
+
+def copier(desk, names):
+    """Copies each case to the next stage, and then moves the copy on."""
+    for name in names:
+        os.mkdir(f"{desk}/screened/{name}")
+        time.sleep(0.005)
+        os.rename(f"{desk}/screened/{name}", f"{desk}/offered/{name}")
+
+
+def check_copies_while_moving(desk):
+    make_desk(desk, CASES)
+    names = [f"copied {number}" for number in range(COPIES)]
+    for name in names:
+        os.mkdir(f"{desk}/received/{name}")
+
+    def copied_so_far():
+        return {
+            name for name in names for stage in STAGES[1:] if os.path.isdir(f"{desk}/{stage}/{name}")
+        }
+
+    copying = multiprocessing.Process(target=copier, args=(desk, names))
+    copying.start()
+    staff = [copying, *start_clerks(desk, STAGES, os.rename)]
+    results = []
+    while any(process.is_alive() for process in staff):
+        before = copied_so_far()
+        report = survey(desk, "--sweeps", "2")
+        assert before <= report.copied <= copied_so_far(), report
+        assert report.total == CASES + COPIES, report
+        results.append(report)
+
+    assert all(process.exitcode == 0 for process in staff)
+    assert any(report.copied and not report.is_settled for report in results), results
+    assert survey(desk) == Report(CASES + COPIES, True, set(names))
 
 
 def delete_and_remake(old, new):
@@ -82,5 +128,7 @@ if __name__ == "__main__":
     totals = totals_while_moving("remade", STAGES, delete_and_remake)
     assert max(totals) <= CASES, totals
 
+    check_copies_while_moving("copied")
+
     make_desk("large", 100_000)
-    assert survey("large") == (100_000, True)
+    assert survey("large") == Report(100_000, True, set())
