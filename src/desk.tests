@@ -2,6 +2,7 @@ import file_details
 import io
 import system { FakeDisk }
 import tasks
+import unix { FileIdentity }
 
 with Fs, Disk, FileInfo, FileControl = FakeDisk.new()
 
@@ -25,6 +26,25 @@ test "a folder keeps its identity when it's moved and renamed, and a new one has
   }
 }
 
+test "a folder that has a deleted one's inode is told from it by its birth time" {
+  with Desk = small_desk() {
+    FileInfo.id_of.answer_next(:ok(FileIdentity { mount: 1, created: 100 }))
+    deleted = Desk.list("a")[0].identity
+    expect deleted.born == 100
+
+    FileInfo.id_of.answer_next(:ok(FileIdentity { mount: 1, created: 200 }))
+    expect Desk.find("a", "ada") == Identity { ..deleted, born: 200 }
+  }
+}
+
+test "where there are no birth times, a folder is known by its device and inode" {
+  with Desk = small_desk() {
+    stat = file_details.metadata_of(io.Folder.open_to_read("desk/a/ada"))
+    FileInfo.id_of.answer_next(each(:unsupported, :ok(FileIdentity { mount: 1, created: none })))
+    expect Desk.find("a", "ada") == Identity { device: stat.device, inode: stat.inode, born: none }
+  }
+}
+
 test "files, links and hidden folders aren't cases" {
   with Desk = small_desk() {
     io.save("desk/b/notes.txt", "")
@@ -35,10 +55,11 @@ test "files, links and hidden folders aren't cases" {
   }
 }
 
-test "a case that may not be read is still listed" {
+test "a case that may not be read is still listed, by its device and inode" {
   with Desk = small_desk() {
+    identity = Identity { ..Desk.list("a")[0].identity, born: none }
     file_details.chmod("desk/a/ada", 0)
-    expect Desk.list("a").map(sighting => sighting.name) == ["ada"]
+    expect Desk.list("a") == [Sighting { name: "ada", identity }]
   }
 }
 
