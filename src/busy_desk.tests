@@ -24,10 +24,23 @@ pub fn during(calls: [(Int, Action)]) -> List<List<Action>> {
   script
 }
 
+// How often the clock that stamps the stages ticks.
+pub table DiskClock | tick_ms: Int {
+  kernel            | 10
+  whole_seconds     | 1000
+  fat               | 2000
+}
+
+// A fine clock's stamps are seldom whole seconds, and here they never are.
+fn DiskClock.time_at(self, ms: Int) -> FileTime {
+  FileTime.from_nanos(ms / @tick_ms * @tick_ms * 1_000_000 + Int(self is :kernel))
+}
+
 pub type BusyDesk {
   folders: List<Placed>,
   script: List<List<Action>>,  // what happens during each call that's still to come
   changed: Map<Int, FileTime> = Map(),
+  pub clock: DiskClock = :kernel,
   pub has_stuck_stamps: Bool = false,        // as on a network disk that caches them
   pub readonly history: List<List<Placed>>,  // every state that the desk has been in
 }
@@ -56,7 +69,7 @@ pub BusyDesk is Desk {
   fn stamp(edit self, stage: Str) -> Stamp {
     @let_staff_act()
     number = stage.to_int() else panic("a stage is named by its position")
-    Stamp { device: 1, inode: number, changed: @changed.get(number) else FileTime.from_nanos(1) }
+    Stamp { device: 1, inode: number, changed: @changed.get(number) else @clock.time_at(0) }
   }
 }
 
@@ -87,8 +100,7 @@ fn BusyDesk.lift(edit self, inode: Int) {
   @touch(@folders.remove(at).stage)
 }
 
-// Like the kernel's, this clock only ticks every 10 ms.
 fn BusyDesk.touch(edit self, stage: Int) {
   if @has_stuck_stamps { return }
-  @changed[stage] = FileTime.from_nanos(Clock.now().ms() / 10 * 10_000_000 + 1)
+  @changed[stage] = @clock.time_at(Clock.now().ms())
 }

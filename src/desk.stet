@@ -23,6 +23,9 @@ pub data Stamp { device: Int, inode: Int, changed: FileTime }
 // How long further changes may go on getting this same stamp. The kernel's coarsest clock ticks
 // every 10 ms, and a disk that keeps whole seconds may round to two of them, as FAT does.
 pub fn Stamp.blind_time(self) -> Duration {
+  claim result > 10ms
+  claim if @changed.subsecond_nanos == 0 { result > 2s + 10ms }
+
   if @changed.subsecond_nanos == 0 { 2s + 20ms } else { 20ms }
 }
 

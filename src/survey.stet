@@ -21,6 +21,11 @@ pub fn run(stages: [Stage], max_sweeps: Sweeps) -> Survey {
     every Desk.list(_) returned listing { result.census.has_all(listing) }
   }
 
+  // No stage is listed until the disk's clock has moved on from the stamps that were last read.
+  claim before Desk.list(_) {
+    last read_stamps(stages) returned newest and last wait_out_blind_time(newest) returned _
+  }
+
   var stamps = read_stamps(stages)
   wait_out_blind_time(stamps)
   var listings = sweep(stages)

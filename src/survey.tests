@@ -1,4 +1,5 @@
-import ./busy_desk { BusyDesk, Placed, during, stages_of }
+import system { FileTime }
+import ./busy_desk { BusyDesk, DiskClock, Placed, during, stages_of }
 import ./census { Folder }
 
 fn ada_in(stage: Int) -> Placed { Placed { name: "ada", inode: 1, stage } }
@@ -55,9 +56,39 @@ test "a move that isn't allowed is noticed by the stamps" {
 
 test "a change just after another isn't lost in the same tick of the clock" {
   script = during([(0, :put(Placed { ..ada_in(0), name: "new" })), (1, :put(ada_in(0)))])
-  with Desk = BusyDesk([], script) {
+  var desk = BusyDesk([], script)
+  desk.clock = each(DiskClock.all)
+  with Desk = edit desk {
     expect run(stages_of("0"), 6).folders() == [ada_between(0, 0)]
   }
+}
+
+test "a revisit also waits for the clock to tick" {
+  // She's renamed during both sweeps, so only the stamps tell them apart.
+  script = during([(1, :put(Placed { ..ada_in(0), name: "new" })), (4, :put(ada_in(0)))])
+  var desk = BusyDesk([ada_in(0)], script)
+  desk.clock = each(DiskClock.all)
+  with Desk = edit desk {
+    expect run(stages_of("0"), 6).folders() == [ada_between(0, 0)]
+    expect Desk.list.calls[..2].all(call => call.result == [])
+  }
+}
+
+// How long the survey waits for stamps that have these fractions of a second.
+fn wait_for(nanos: [Int]) -> Duration {
+  start = Clock.monotonic()
+  wait_out_blind_time(nanos.map(part => Stamp {
+    device: 1,
+    inode: 1,
+    changed: FileTime.from_seconds(7, part),
+  }))
+
+  Clock.monotonic() - start
+}
+
+test "the wait is for the coarsest of the stages' clocks" {
+  expect wait_for([1, 500_000_000]) == 20ms
+  expect wait_for([1, 0, 1]) == 2020ms
 }
 
 test "a case that's deleted isn't counted once the desk settles" {
