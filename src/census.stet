@@ -74,7 +74,30 @@ pub fn Census.cases(self) -> Map<Text, List<Folder>> {
 
   claim every name, case in result { case.size == @folders_named(name) }
 
-  @folders.values().group_by(folder => folder.name)
+  // There are as many cases as names, however many folders have each.
+  claim every names: List<Text> {
+    if @is_roll_call(names) { result.size == names.size }
+  }
+
+  cases = @folders.values().group_by(folder => folder.name)
+  prove @is_roll_call(cases.keys())
+  prove every names: List<Text> {
+    if @is_roll_call(names) { cases.size == names.size }
+  } by {
+    pigeonhole(names, name => name, cases.keys())
+    pigeonhole(cases.keys(), name => name, names)
+  }
+
+  cases
+}
+
+// `names` has each folder's name once, and no others.
+pub spec fn Census.is_roll_call(self, names: [Text]) -> Bool {
+  names.all_distinct(name => name)
+    and (every _, folder in @folders { names.has(folder.name) })
+    and every name in names {
+      any _, folder in @folders { folder.name == name }
+    }
 }
 
 pub spec fn Census.folders_named(self, name: Str) -> Int {

@@ -1,7 +1,7 @@
 // What the commands print.
 import printf
 import unicode
-import ./census { Count }
+import ./census { Census, Count }
 import ./duplicates { Duplicate }
 import ./plan { Stage }
 import ./survey { Survey }
@@ -21,17 +21,39 @@ pub fn of_plan(stages: [Stage]) -> Text {
 }
 
 pub fn of_survey(stages: [Stage], survey: Survey) -> Text {
-  cases = survey.census.cases().values()
+  // It's the table of counts, with a warning just when the desk didn't settle.
+  claim result
+    == unicode.format_table(count_rows(stages, survey.census), [:left, :right])
+      + if survey.is_settled { "" } else { "\n{unsettled_warning}\n" }
+
+  var text = unicode.format_table(count_rows(stages, survey.census), [:left, :right])
+  if not survey.is_settled { text.add("\n{unsettled_warning}\n") }
+  text
+}
+
+fn count_rows(stages: [Stage], seen: Census) -> List<List<Text>> {
+  claim result.size == stages.size + 1
+
+  // Each stage's name is beside its own range.
+  claim every at, stage in stages {
+    count = census.count_in(at, seen.cases().values())
+    result[at] == [stage.name, "{count.low} to {count.high}"]
+      or (count.low == count.high and result[at] == [stage.name, "{count.low}"])
+  }
+
+  // Each case adds exactly one to the total.
+  claim every names: List<Text> {
+    if seen.is_roll_call(names) { result[stages.size] == ["Total", "{names.size}"] }
+  }
+
+  cases = seen.cases().values()
   var rows = List<List<Text>>()
   for at, stage in stages {
     rows.push([stage.name, count_text(census.count_in(at, cases))])
   }
 
   rows.push(["Total", "{cases.size}"])
-
-  var text = unicode.format_table(rows, [:left, :right])
-  if not survey.is_settled { text.add("\n{unsettled_warning}\n") }
-  text
+  rows
 }
 
 fn count_text(count: Count) -> Text {
