@@ -41,7 +41,7 @@ pub type BusyDesk {
   script: List<List<Action>>,  // what happens during each call that's still to come
   changed: Map<Int, FileTime> = Map(),
   pub clock: DiskClock = :kernel,
-  pub has_stuck_stamps: Bool = false,        // as on a network disk that caches them
+  pub stuck_stamps: List<Int> = [],          // stages whose stamps lag, as on a network disk
   pub readonly history: List<List<Placed>>,  // every state that the desk has been in
 }
 
@@ -101,6 +101,6 @@ fn BusyDesk.lift(edit self, inode: Int) {
 }
 
 fn BusyDesk.touch(edit self, stage: Int) {
-  if @has_stuck_stamps { return }
+  if @stuck_stamps.has(stage) { return }
   @changed[stage] = @clock.time_at(Clock.now().ms())
 }

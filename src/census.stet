@@ -26,6 +26,10 @@ pub spec fn Census.has_all(self, listing: [Sighting]) -> Bool {
   every sighting in listing { @folders.has(sighting.identity) }
 }
 
+pub fn Census.includes(self, other: Census) -> Bool {
+  other.folders.all((identity, _) => @folders.has(identity))
+}
+
 // Records one sweep, which has a listing for each stage.
 pub fn Census.record(edit self, listings: [List<Sighting>]) {
   // It holds each folder that's ever been seen, and no other.

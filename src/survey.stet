@@ -32,14 +32,22 @@ pub fn run(stages: [Stage], max_sweeps: Sweeps) -> Survey {
   var seen = Census.of(listings)
 
   for _ in 1..max_sweeps {
+    invariant every listing in listings { seen.has_all(listing) }
+    invariant every Desk.list(_) returned listing { seen.has_all(listing) }
+
     earlier_stamps = replace(edit stamps, read_stamps(stages))
     wait_out_blind_time(stamps)
-    latest = revisit(stages, listings, earlier_stamps)
+    var latest = revisit(stages, listings, earlier_stamps)
 
     // It takes both tests, since a case can dodge two sweeps in a row, and a network disk's stamps
     // may lag.
     if latest == listings and read_stamps(stages) == stamps {
-      return Survey { census: Census.of(latest), is_settled: true }
+      settled = Survey { census: Census.of(latest), is_settled: true }
+      if settled.census.includes(seen) { return settled }
+
+      // A folder seems to have left, but it may be in a stage whose stamp doesn't show it yet.
+      latest = sweep(stages)
+      if latest == listings { return settled }
     }
 
     seen.record(latest)

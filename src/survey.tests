@@ -34,9 +34,19 @@ test "a case that's seen in two stages has a range, until the desk settles" {
 
 test "a case that moves back is found, whenever it moves, and even if no stamp shows it" {
   var desk = BusyDesk([ada_in(1)], during([(each(0..12), :put(ada_in(0)))]))
-  desk.has_stuck_stamps = each(false, true)
+  if each(false, true) { desk.stuck_stamps = [0, 1] }
   with Desk = edit desk {
     expect run(stages_of("0 <-> 1"), each(2, 6)).census.cases().keys() == ["ada"]
+  }
+}
+
+test "a case that moves on to a stage whose stamp lags isn't taken to have left" {
+  var desk = BusyDesk([ada_in(0)], during([(each(0..12), :put(ada_in(1)))]))
+  desk.stuck_stamps = [1]
+  with Desk = edit desk {
+    survey = run(stages_of("0 -> 1"), 6)
+    expect survey.is_settled
+    expect survey.census.cases().keys() == ["ada"]
   }
 }
 
