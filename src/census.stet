@@ -17,6 +17,13 @@ pub fn Census.of(listings: [List<Sighting>]) -> Census {
     result.folders.has(identity) == is_listed(listings, identity)
   }
 
+  claim every stage, listing in listings { result.spans_all(stage, listing) }
+  claim every identity, folder in result.folders {
+    is_listed_in(listings, folder.earliest, identity)
+      and is_listed_in(listings, folder.furthest, identity)
+      and is_listed_as(listings, folder.name, identity)
+  }
+
   var census = Census {}
   census.record(listings)
   census
@@ -24,6 +31,15 @@ pub fn Census.of(listings: [List<Sighting>]) -> Census {
 
 pub spec fn Census.has_all(self, listing: [Sighting]) -> Bool {
   every sighting in listing { @folders.has(sighting.identity) }
+}
+
+// The folder counts toward this stage.
+pub spec fn Census.spans(self, stage: Int, identity: Identity) -> Bool {
+  @folders.get(identity) is some(folder) and folder.earliest <= stage <= folder.furthest
+}
+
+pub spec fn Census.spans_all(self, stage: Int, listing: [Sighting]) -> Bool {
+  every sighting in listing { @spans(stage, sighting.identity) }
 }
 
 pub fn Census.includes(self, other: Census) -> Bool {
@@ -37,19 +53,54 @@ pub fn Census.record(edit self, listings: [List<Sighting>]) {
     @folders.has(identity) == ((old @folders).has(identity) or is_listed(listings, identity))
   }
 
+  // A folder counts toward each stage that lists it, and each that it counted toward before.
+  claim every stage, listing in listings { @spans_all(stage, listing) }
+  claim every stage: Int, identity: Identity {
+    if (old self).spans(stage, identity) { @spans(stage, identity) }
+  }
+
+  // Its stages and its name only change to ones that it's listed with.
+  claim every identity, folder in @folders {
+    known = (old @folders).get(identity)
+    (known?.earliest == folder.earliest or is_listed_in(listings, folder.earliest, identity))
+      and (known?.furthest == folder.furthest or is_listed_in(listings, folder.furthest, identity))
+      and (known?.name == folder.name or is_listed_as(listings, folder.name, identity))
+  }
+
   for stage, listing in listings { @record_listing(stage, listing) }
 }
 
+pub spec fn lists(listing: [Sighting], identity: Identity) -> Bool {
+  any sighting in listing { sighting.identity == identity }
+}
+
+pub spec fn lists_as(listing: [Sighting], name: Str, identity: Identity) -> Bool {
+  any sighting in listing { sighting.identity == identity and sighting.name == name }
+}
+
 pub spec fn is_listed(listings: [List<Sighting>], identity: Identity) -> Bool {
-  any listing in listings {
-    any sighting in listing { sighting.identity == identity }
-  }
+  any listing in listings { lists(listing, identity) }
+}
+
+pub spec fn is_listed_in(listings: [List<Sighting>], stage: Int, identity: Identity) -> Bool {
+  0 <= stage < listings.size and lists(listings[stage], identity)
+}
+
+pub spec fn is_listed_as(listings: [List<Sighting>], name: Str, identity: Identity) -> Bool {
+  any listing in listings { lists_as(listing, name, identity) }
 }
 
 fn Census.record_listing(edit self, stage: Size, listing: [Sighting]) {
   claim every identity: Identity {
-    @folders.has(identity)
-      == ((old @folders).has(identity) or any sighting in listing { sighting.identity == identity })
+    if lists(listing, identity) {
+      known = (old @folders).get(identity)
+      @folders.get(identity) is some(folder)
+        and folder.earliest == min(stage, known?.earliest else stage)
+        and folder.furthest == max(stage, known?.furthest else stage)
+        and lists_as(listing, folder.name, identity)
+    } else {
+      @folders.get(identity) == (old @folders).get(identity)
+    }
   }
 
   for sighting in listing {

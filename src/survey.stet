@@ -1,6 +1,6 @@
 // Lists the stages, in the plan's order, while cases move between them.
 import tasks
-import ./census { Census, Identity, Sighting }
+import ./census { Census, Identity, Sighting, lists, lists_as }
 import ./desk { Desk, Stamp }
 import ./plan { Stage }
 
@@ -21,6 +21,12 @@ pub fn run(stages: [Stage], max_sweeps: Sweeps) -> Survey {
     every Desk.list(_) returned listing { result.census.has_all(listing) }
   }
 
+  // And each of those counts toward the stage that listed it.
+  claim if succeeds and not result.is_settled { spans_every_listing(stages, result.census) }
+
+  // Settled or not, no folder is put in a stage, or given a name, that no listing showed.
+  claim if succeeds { is_as_listed(stages, result.census) }
+
   // No stage is listed until the disk's clock has moved on from the stamps that were last read.
   claim before Desk.list(_) {
     last read_stamps(stages) returned newest and last wait_out_blind_time(newest) returned _
@@ -32,6 +38,10 @@ pub fn run(stages: [Stage], max_sweeps: Sweeps) -> Survey {
   var seen = Census.of(listings)
 
   for _ in 1..max_sweeps {
+    invariant are_listings_of(stages, listings)
+    invariant every at, listing in listings { seen.spans_all(at, listing) }
+    invariant spans_every_listing(stages, seen)
+    invariant is_as_listed(stages, seen)
     invariant every listing in listings { seen.has_all(listing) }
     invariant every Desk.list(_) returned listing { seen.has_all(listing) }
 
@@ -45,16 +55,67 @@ pub fn run(stages: [Stage], max_sweeps: Sweeps) -> Survey {
       settled = Survey { census: Census.of(latest), is_settled: true }
       if settled.census.includes(seen) { return settled }
 
+      prove spans_every_listing(stages, seen)
+
       // A folder seems to have left, but it may be in a stage whose stamp doesn't show it yet.
       latest = sweep(stages)
       if latest == listings { return settled }
     }
 
+    prove every Desk.list(name) returned listing {
+      any at, stage in stages {
+        stage.name == name and (seen.spans_all(at, listing) or latest[at] == listing)
+      }
+    }
+
+    spec earlier = seen
     seen.record(latest)
+    prove every at in 0..stages.size {
+      every listing: List<Sighting> {
+        if earlier.spans_all(at, listing) { seen.spans_all(at, listing) }
+      }
+    }
+
     listings = latest
   }
 
   Survey { census: seen, is_settled: false }
+}
+
+spec fn spans_every_listing(stages: [Stage], seen: Census) -> Bool {
+  every Desk.list(name) returned listing {
+    any at, stage in stages { stage.name == name and seen.spans_all(at, listing) }
+  }
+}
+
+spec fn is_as_listed(stages: [Stage], seen: Census) -> Bool {
+  every identity, folder in seen.folders {
+    was_seen_in(stages, folder.earliest, identity)
+      and was_seen_in(stages, folder.furthest, identity)
+      and any Desk.list(_) returned listing { lists_as(listing, folder.name, identity) }
+  }
+}
+
+spec fn was_seen_in(stages: [Stage], at: Size, identity: Identity) -> Bool {
+  at < stages.size
+    and any Desk.list(name) returned listing {
+      name == stages[at].name and lists(listing, identity)
+    }
+}
+
+// Each listing is one that the desk gave for the stage at its position.
+spec fn are_listings_of(stages: [Stage], listings: [List<Sighting>]) -> Bool {
+  listings.size == stages.size and every at, stage in stages {
+    any Desk.list(name) returned listing { name == stage.name and listing == listings[at] }
+  }
+}
+
+// Each listing that the desk gave is at its stage's position.
+spec fn holds_every_listing(stages: [Stage], listings: [List<Sighting>]) -> Bool {
+  listings.size == stages.size
+    and every Desk.list(name) returned listing {
+      any at, stage in stages { stage.name == name and listings[at] == listing }
+    }
 }
 
 fn read_stamps(stages: [Stage]) -> List<Stamp> { stages.map(stage => Desk.stamp(stage.name)) }
@@ -77,8 +138,14 @@ fn revisit(stages: [Stage], listings: [List<Sighting>], stamps: [Stamp]) -> List
     }
   }
 
+  claim if succeeds { holds_every_listing(stages, result) }
+
+  // Each stage has a new listing, or else its own old one.
   claim if succeeds {
-    every Desk.list(_) returned listing { result.has(listing) }
+    every at, stage in stages {
+      listings.get(at) == result[at]
+        or any Desk.list(name) returned listing { name == stage.name and listing == result[at] }
+    }
   }
 
   var latest = List<List<Sighting>>()
@@ -99,7 +166,7 @@ fn sweep(stages: [Stage]) -> List<List<Sighting>> {
   }
 
   claim if succeeds {
-    every Desk.list(_) returned listing { result.has(listing) }
+    holds_every_listing(stages, result) and are_listings_of(stages, result)
   }
 
   stages.map(stage => Desk.list(stage.name))
