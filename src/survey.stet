@@ -1,6 +1,6 @@
 // Lists the stages, in the plan's order, while cases move between them.
 import tasks
-import ./census { Census, Identity, Sighting, lists, lists_as }
+import ./census { Census, Identity, Sighting, is_listed, lists, lists_as }
 import ./desk { Desk, Stamp }
 import ./plan { Stage }
 
@@ -14,6 +14,18 @@ pub fn run(stages: [Stage], max_sweeps: Sweeps) -> Survey {
   // However quiet the desk seems, there's a full sweep and a revisit.
   claim if succeeds {
     sweep(stages) returned _ and revisit(stages, _, _) returned _
+  }
+
+  // Settled or not, a folder that's there throughout and only moves forward is never missed.
+  claim every identity: Identity, track: List<Size> {
+    if succeeds and moves_forward(stages, Desk.list.calls, identity, track) {
+      result.census.folders.has(identity)
+    }
+  }
+
+  // A settled survey has just what its last revisit returned.
+  claim if succeeds and result.is_settled {
+    last revisit(stages, _, _) returned newest and identical(result.census, Census.of(newest))
   }
 
   // Unless the desk settles, no folder that any listing had is left out.
@@ -36,8 +48,14 @@ pub fn run(stages: [Stage], max_sweeps: Sweeps) -> Survey {
   wait_out_blind_time(stamps)
   var listings = sweep(stages)
   var seen = Census.of(listings)
+  spec first = listings
 
   for _ in 1..max_sweeps {
+    invariant has_sweep_at(0, stages, Desk.list.calls, first)
+    invariant every identity: Identity {
+      if is_listed(first, identity) { seen.folders.has(identity) }
+    }
+
     invariant are_listings_of(stages, listings)
     invariant every at, listing in listings { seen.spans_all(at, listing) }
     invariant spans_every_listing(stages, seen)
@@ -53,12 +71,15 @@ pub fn run(stages: [Stage], max_sweeps: Sweeps) -> Survey {
     // may lag.
     if latest == listings and read_stamps(stages) == stamps {
       settled = Survey { census: Census.of(latest), is_settled: true }
+      proof forward_movers_are_listed(0, stages, Desk.list.calls, first)
       if settled.census.includes(seen) { return settled }
 
       prove spans_every_listing(stages, seen)
 
       // A folder seems to have left, but it may be in a stage whose stamp doesn't show it yet.
+      spec start = Desk.list.calls.size
       latest = sweep(stages)
+      proof forward_movers_are_listed(start, stages, Desk.list.calls, latest)
       if latest == listings { return settled }
     }
 
@@ -79,7 +100,27 @@ pub fn run(stages: [Stage], max_sweeps: Sweeps) -> Survey {
     listings = latest
   }
 
+  proof forward_movers_are_listed(0, stages, Desk.list.calls, first)
   Survey { census: seen, is_settled: false }
+}
+
+// The folder is on the desk for all of these listings, and never moves to an earlier stage.
+// `track[at]` is the stage that it's in once `at` of them have ended.
+spec fn moves_forward(
+  stages: [Stage],
+  calls: [CallOf<Desk.list>],
+  identity: Identity,
+  track: [Size],
+) -> Bool {
+  track.size == calls.size + 1
+    and (every stage in track { stage < stages.size })
+    and (every at in 0..calls.size { track[at] <= track[at + 1] })
+    // This is what `Desk.list` promises, and all that's assumed of the disk.
+    and every at, call in calls {
+      if track[at] == track[at + 1] and stages[track[at]].name == call.args.stage {
+        call.result is some(listing) and lists(listing, identity)
+      }
+    }
 }
 
 spec fn spans_every_listing(stages: [Stage], seen: Census) -> Bool {
@@ -172,6 +213,35 @@ fn sweep(stages: [Stage]) -> List<List<Sighting>> {
   stages.map(stage => Desk.list(stage.name))
 }
 
+// The calls from `start` on begin with a full sweep, which gave these listings.
+spec fn has_sweep_at(
+  start: Int,
+  stages: [Stage],
+  calls: [CallOf<Desk.list>],
+  listings: [List<Sighting>],
+) -> Bool {
+  listings.size == stages.size
+    and 0 <= start <= calls.size - stages.size
+    and every at, stage in stages {
+      calls[start + at].args.stage == stage.name and calls[start + at].result == listings[at]
+    }
+}
+
+proof fn forward_movers_are_listed(
+  start: Int,
+  stages: [Stage],
+  calls: [CallOf<Desk.list>],
+  listings: [List<Sighting>],
+) {
+  require has_sweep_at(start, stages, calls, listings)
+
+  claim every identity: Identity, track: List<Size> {
+    if moves_forward(stages, calls, identity, track) { is_listed(listings, identity) }
+  } by {
+    sweep_catches_forward_movers(listings, identity, track[start..start + stages.size + 1])
+  }
+}
+
 // A folder that only moves forward can't get behind a sweep, and can't run past the last stage, so
 // it has to sit through one stage's listing. `track[at]` is the stage that it's in once `at` stages
 // have been listed.
@@ -191,7 +261,7 @@ pub proof fn sweep_catches_forward_movers(
     }
   }
 
-  claim census.is_listed(listings, identity)
+  claim is_listed(listings, identity)
 
-  prove every at in 0..=listings.size { census.is_listed(listings, identity) or track[at] >= at }
+  prove every at in 0..=listings.size { is_listed(listings, identity) or track[at] >= at }
 }
