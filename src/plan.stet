@@ -25,6 +25,8 @@ pub fn make(workflow: Workflow) -> List<Stage> {
     }
   }
 
+  claim if succeeds { result.all_distinct(stage => stage.name) }
+
   // A forward move always leads to a stage that's listed later.
   claim if succeeds {
     every move in workflow.forward {
@@ -39,12 +41,25 @@ pub fn make(workflow: Workflow) -> List<Stage> {
     }
   }
 
+  // So can any stage that a case could go on to from there.
+  claim if succeeds {
+    every move in workflow.forward {
+      if can_hide(result, workflow.stages[move.from]) { can_hide(result, workflow.stages[move.to]) }
+    }
+  }
+
   exposed = hiding_places(workflow)
   order = listing_order(workflow)
   stages = order.map(at => Stage { name: workflow.stages[at], can_hide: exposed.has(at) })
   prove every move in workflow.backward { order.has(u32(move.to)) }
+  prove every move in workflow.forward { order.has(u32(move.to)) }
+  proof pigeonhole(workflow.stages, name => name, stages.map(stage => stage.name))
 
   stages
+}
+
+spec fn can_hide(stages: [Stage], name: Str) -> Bool {
+  any stage in stages { stage.name == name and stage.can_hide }
 }
 
 spec fn comes_before(stages: [Stage], first: Str, second: Str) -> Bool {

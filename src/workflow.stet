@@ -11,6 +11,7 @@ pub type Workflow {
   pub readonly forward: List<Move> = [],
   pub readonly backward: List<Move> = [],
 }
+  claim @stages.all_distinct(name => name)
   claim every move in @forward { move.from < @stages.size and move.to < @stages.size }
   claim every move in @backward { move.from < @stages.size and move.to < @stages.size }
 
