@@ -7,7 +7,7 @@ import ./workflow
 
 pub fn stages_of(moves: Str) -> List<Stage> { plan.make(workflow.parse(moves)) }
 
-// Stages are named by their positions, from "0".
+// Stages are named by numbers, from "0".
 pub data Placed { name: Text, inode: Int, stage: Int }
 
 // `put` creates a folder, or moves or renames the one that has its inode.
@@ -40,6 +40,7 @@ pub type BusyDesk {
   folders: List<Placed>,
   script: List<List<Action>>,  // what happens during each call that's still to come
   changed: Map<Int, FileTime> = Map(),
+  pub lists_passers_by: Bool = false,
   pub clock: DiskClock = :kernel,
   pub stuck_stamps: List<Int> = [],          // stages whose stamps lag, as on a network disk
   pub readonly history: List<List<Placed>>,  // every state that the desk has been in
@@ -50,15 +51,21 @@ pub fn BusyDesk.new(folders: [Placed], script: [List<Action>]) -> BusyDesk {
 }
 
 pub BusyDesk is Desk {
-  // This is the least that a listing may return: the folders that nobody touched meanwhile.
+  // The least that a listing may return is the folders that nobody touched meanwhile. The most is
+  // all that passed through.
   fn list(edit self, stage: Str) -> List<Sighting> {
     start = @history.size - 1
     @let_staff_act()
-    @folders
-      .filter(
-        folder => "{folder.stage}" == stage and @history[start..].all(state => state.has(folder))
-      )
-      .map(folder => Sighting { name: folder.name, identity: folder.identity() })
+    states = @history[start..]
+
+    var sightings = List<Sighting>()
+    for folder in states.flat_map(state => state.filter(each => "{each.stage}" == stage)) {
+      if @lists_passers_by or states.all(state => state.has(folder)) {
+        sightings.push_unique(Sighting { name: folder.name, identity: folder.identity() })
+      }
+    }
+
+    sightings
   }
 
   fn find(edit self, stage: Str, name: Str) -> Identity? {
@@ -68,7 +75,7 @@ pub BusyDesk is Desk {
 
   fn stamp(edit self, stage: Str) -> Stamp {
     @let_staff_act()
-    number = stage.to_int() else panic("a stage is named by its position")
+    number = stage.to_int() else panic("a stage is named by a number")
     Stamp { device: 1, inode: number, changed: @changed.get(number) else @clock.time_at(0) }
   }
 }

@@ -1,8 +1,10 @@
 // Tries the rules of NOTES.md on generated desks, and judges them by what really happened there.
-import ./busy_desk { Action, BusyDesk, Placed, during, stages_of }
+import ./busy_desk { Action, BusyDesk, DiskClock, Placed, during }
 import ./census
 import ./desk { Desk }
 import ./duplicates
+import ./layouts { Layout, Place }
+import ./plan { Stage }
 import ./survey
 
 type Small = Int where 0 <= it <= 3
@@ -10,7 +12,7 @@ type Name = ada | bo | cy
 
 // `pause` is the number of the survey's calls that go by first. `folder` is an inode.
 data Step { pause: Small, folder: Small, deed: Deed }
-type Deed = drag(to: Small) | duplicate(to: Small) | rename(Name) | delete
+type Deed = drag(to: Place) | duplicate(to: Place) | rename(Name) | delete
 
 fn script(start: [Placed], steps: [Step]) -> List<List<Action>> {
   var folders = copy start, actions = List<(Int, Action)>(), call = 0
@@ -39,16 +41,31 @@ fn script(start: [Placed], steps: [Step]) -> List<List<Action>> {
   during(actions)
 }
 
-fn four_cases(stages: [Small; 4]) -> List<Placed> {
+fn four_cases(stages: [Place; 4]) -> List<Placed> {
   List.filled_by(4, inode => Placed { name: "case {inode}", inode, stage: stages[inode] })
 }
 
-// How often a folder moved back or was renamed, or none if it didn't exist throughout.
-fn dodges(history: [List<Placed>], start: Placed) -> Int? {
+// The ways in which disks differ.
+data Habits { clock: DiskClock, lists_passers_by: Bool }
+
+fn desk_with(habits: Habits, start: [Placed], steps: [Step]) -> BusyDesk {
+  var desk = BusyDesk(start, script(start, steps))
+  desk.clock = habits.clock
+  desk.lists_passers_by = habits.lists_passers_by
+  desk
+}
+
+fn position(stages: [Stage], place: Int) -> Size {
+  stages.find_where(stage => stage.name == "{place}") else panic("each stage is in the plan")
+}
+
+// How often a folder was renamed or moved other than forward, or none if it didn't exist
+// throughout.
+fn dodges(layout: Layout, history: [List<Placed>], start: Placed) -> Int? {
   var count = 0, before = start
   for state in history {
     now = try state.first_where(folder => folder.inode == start.inode)
-    if now.stage < before.stage or now.name != before.name { count += 1 }
+    if not layout.leads_on(before.stage, now.stage) or now.name != before.name { count += 1 }
     before = now
   }
 
@@ -56,14 +73,16 @@ fn dodges(history: [List<Placed>], start: Placed) -> Int? {
 }
 
 test "whatever staff do, the survey agrees with the desk's history" (
-  places: [Small; 4],
+  layout: Layout,
+  habits: Habits,
+  places: [Place; 4],
   steps: List<Step>,
   extra_sweeps: Small,
 ) {
   start = four_cases(places)
-  stages = stages_of("0 -> 1 -> 2 <-> 3")
+  stages = layout.stages()
   sweeps = 2 + extra_sweeps
-  var desk = BusyDesk(start, script(start, steps))
+  var desk = desk_with(habits, start, steps)
   with Desk = edit desk {
     findings = survey.run(stages, sweeps)
     folders = findings.census.folders
@@ -71,7 +90,7 @@ test "whatever staff do, the survey agrees with the desk's history" (
 
     // A folder can only be missed by dodging every sweep.
     for folder in start {
-      if dodges(Desk.history, folder) is some(count) and count < sweeps {
+      if dodges(layout, Desk.history, folder) is some(count) and count < sweeps {
         expect folders.any((identity, _) => identity.inode == folder.inode)
       }
     }
@@ -84,8 +103,8 @@ test "whatever staff do, the survey agrees with the desk's history" (
           and state.all(each => {
             folders.get(each.identity()) == census.Folder {
               name: each.name,
-              earliest: Size(each.stage),
-              furthest: Size(each.stage),
+              earliest: position(stages, each.stage),
+              furthest: position(stages, each.stage),
             }
           })
       })
@@ -100,23 +119,28 @@ test "whatever staff do, the survey agrees with the desk's history" (
 }
 
 test "if cases only move forward, the total is exact and the ranges all hold at one moment" (
-  places: [Small; 4],
-  moves: List<(Small, Small)>,
+  layout: Layout,
+  habits: Habits,
+  places: [Place; 4],
+  moves: List<(Small, Small, Small)>,
   extra_sweeps: Small,
 ) {
   start = four_cases(places)
   var reached = places, steps = List<Step>()
-  for (pause, folder) in moves {
-    reached[folder] = Small.of(reached[folder] + 1) else continue
+  for (pause, folder, choice) in moves {
+    ways = layout.next(reached[folder])
+    if ways.is_empty() { continue }
+    reached[folder] = ways[choice % ways.size]
     steps.push(Step { pause, folder, deed: :drag(reached[folder]) })
   }
 
-  var desk = BusyDesk(start, script(start, steps))
+  var desk = desk_with(habits, start, steps)
   with Desk = edit desk {
-    cases = survey.run(stages_of("0 -> 1 -> 2 -> 3"), 2 + extra_sweeps).census.cases().values()
+    stages = layout.stages()
+    cases = survey.run(stages, 2 + extra_sweeps).census.cases().values()
     expect cases.size == 4
-    expect Desk.history.any(state => [0, 1, 2, 3].all(stage => {
-      count = census.count_in(stage, cases)
+    expect Desk.history.any(state => [0, 1, 2, 3, 4].all(stage => {
+      count = census.count_in(position(stages, stage), cases)
       count.low <= state.count(folder => folder.stage == stage) <= count.high
     }))
   }
