@@ -48,8 +48,8 @@ fn four_cases(stages: [Place; 4]) -> List<Placed> {
 // The ways in which disks differ.
 data Habits { clock: DiskClock, lists_passers_by: Bool }
 
-fn desk_with(habits: Habits, start: [Placed], steps: [Step]) -> BusyDesk {
-  var desk = BusyDesk(start, script(start, steps))
+fn desk_with(habits: Habits, start: [Placed], actions: [List<Action>]) -> BusyDesk {
+  var desk = BusyDesk(start, actions)
   desk.clock = habits.clock
   desk.lists_passers_by = habits.lists_passers_by
   desk
@@ -82,7 +82,7 @@ test "whatever staff do, the survey agrees with the desk's history" (
   start = four_cases(places)
   stages = layout.stages()
   sweeps = 2 + extra_sweeps
-  var desk = desk_with(habits, start, steps)
+  var desk = desk_with(habits, start, script(start, steps))
   with Desk = edit desk {
     findings = survey.run(stages, sweeps)
     folders = findings.census.folders
@@ -134,7 +134,7 @@ test "if cases only move forward, the total is exact and the ranges all hold at 
     steps.push(Step { pause, folder, deed: :drag(reached[folder]) })
   }
 
-  var desk = desk_with(habits, start, steps)
+  var desk = desk_with(habits, start, script(start, steps))
   with Desk = edit desk {
     stages = layout.stages()
     cases = survey.run(stages, 2 + extra_sweeps).census.cases().values()
@@ -143,5 +143,110 @@ test "if cases only move forward, the total is exact and the ranges all hold at 
       count = census.count_in(position(stages, stage), cases)
       count.low <= state.count(folder => folder.stage == stage) <= count.high
     }))
+  }
+}
+
+// The stage that a folder is in, as its position in the plan.
+fn position_of(stages: [Stage], state: [Placed], folder: Placed) -> Size {
+  now = state.first_where(each => each.inode == folder.inode) else panic("nothing is deleted")
+  position(stages, now.stage)
+}
+
+test "when cases move back too, the ranges agree with where they really were" (
+  layout: Layout,
+  habits: Habits,
+  places: [Place; 4],
+  moves: List<(Small, Small, Place)>,
+  extra_sweeps: Small,
+) {
+  start = four_cases(places)
+  stages = layout.stages()
+  sweeps = 2 + extra_sweeps
+  steps = moves.map(((pause, folder, to)) => Step { pause, folder, deed: :drag(to) })
+  var desk = desk_with(habits, start, script(start, steps))
+  with Desk = edit desk {
+    cases = survey.run(stages, sweeps).census.cases()
+    counts = List.filled_by(stages.size, at => census.count_in(at, cases.values()))
+    history = copy Desk.history
+
+    // A case that never left a stage is certain there, and one that never came to it isn't.
+    for at, count in counts {
+      stayed = start.count(folder => history.all(state => position_of(stages, state, folder) == at))
+      came = start.count(folder => history.any(state => position_of(stages, state, folder) == at))
+      expect stayed <= count.low <= came
+    }
+
+    expect counts.sum(count => count.low) <= cases.size <= counts.sum(count => count.high)
+    expect cases.size <= 4
+
+    // At one moment, the ranges are all right but for the cases that moved back.
+    steady = start.filter(folder => dodges(layout, history, folder) == 0)
+    expect history.any(
+      state => List
+        .filled_by(stages.size, at => {
+          there = steady.count(folder => position_of(stages, state, folder) == at)
+          counts[at].low - (4 - steady.size) <= there <= counts[at].high
+        })
+        .all(holds => holds)
+    )
+  }
+}
+
+// A folder in one listing, whose stage is at this position.
+data Glimpse { position: Size, inode: Int, name: Text }
+
+// Step 5 of README.md, done slowly. For each case, it returns the stages that the case may be in.
+fn possible_stages(glimpses: [Glimpse]) -> List<Set<Int>> {
+  var cases = Map<Text, Set<Int>>()
+  for one in glimpses {
+    same = glimpses.filter(other => other.inode == one.inode)
+    edit positions = cases.get_or_insert(same[same.size - 1].name, Set())
+    for other in same {
+      for between in one.position..=other.position { positions.add(between) }
+    }
+  }
+
+  cases.values()
+}
+
+test "an unsettled survey's ranges are just as wide as its listings call for" (
+  layout: Layout,
+  habits: Habits,
+  places: [Place; 4],
+  steps: List<Step>,
+  extra_sweeps: Small,
+) {
+  start = four_cases(places)
+  stages = layout.stages()
+
+  // One more case goes to and fro all the while, so that the desk never settles.
+  var actions = script(start, steps)
+  actions.grow_to(100, [])
+  for call in 0..100 {
+    actions[call].push(:put(Placed { name: "restless", inode: -1, stage: call % 3 }))
+  }
+
+  var desk = desk_with(habits, start, actions)
+  with Desk = edit desk {
+    findings = survey.run(stages, 2 + extra_sweeps)
+    expect not findings.is_settled
+
+    var glimpses = List<Glimpse>()
+    for call in Desk.list.calls {
+      at = stages.find_where(stage => stage.name == call.args.stage) else panic("not a stage")
+      for sighting in call.result else [] {
+        glimpses.push(Glimpse { position: at, inode: sighting.identity.inode, name: sighting.name })
+      }
+    }
+
+    model = possible_stages(glimpses)
+    cases = findings.census.cases().values()
+    expect cases.size == model.size
+    for at in 0..stages.size {
+      expect census.count_in(at, cases) == census.Count {
+        low: model.count(positions => positions.has(at) and positions.size == 1),
+        high: model.count(positions => positions.has(at)),
+      }
+    }
   }
 }
