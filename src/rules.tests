@@ -250,3 +250,29 @@ test "an unsettled survey's ranges are just as wide as its listings call for" (
     }
   }
 }
+
+test "a copied case counts once, and is reported unless one of its folders moves back" (
+  layout: Layout,
+  habits: Habits,
+  places: [Place; 4],
+  moves: List<(Small, Small, Place)>,
+  extra_sweeps: Small,
+) {
+  if places[0] == places[1] { return }  // One stage can't have two folders of one name.
+  var start = four_cases(places)
+  start[1].name = "case 0"
+
+  stages = layout.stages()
+  steps = moves.map(((pause, folder, to)) => Step { pause, folder, deed: :drag(to) })
+  var desk = desk_with(habits, start, script(start, steps))
+  with Desk = edit desk {
+    seen = survey.run(stages, 2 + extra_sweeps).census
+    copied = duplicates.find(stages, seen).map(duplicate => duplicate.name)
+    expect seen.cases().size <= 3
+    if start[..2].all(folder => dodges(layout, Desk.history, folder) == 0) {
+      expect copied == ["case 0"]
+    } else {
+      expect copied.is_empty() or copied == ["case 0"]
+    }
+  }
+}
