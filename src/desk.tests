@@ -71,6 +71,28 @@ test "a stage that can't be read isn't taken to be empty" {
   }
 }
 
+test "a stage that's a link isn't followed, so no case is listed under two stages" {
+  with Desk = small_desk() {
+    file_details.make_symlink("a", "desk/c")
+    expect Desk.list("c") fails io.Error { reason: :link, .. }
+  }
+}
+
+test "a birth time that fails to be read isn't taken to be missing" {
+  with Desk = small_desk() {
+    FileInfo.id_of.answer_next(:failed(:busy))
+    expect Desk.list("a") fails io.Error { reason: :busy, .. }
+  }
+}
+
+test "a stage's stamp says which folder it is, in case it's replaced" {
+  with Desk = small_desk() {
+    stat = file_details.metadata_of(io.Folder.open_to_read("desk/b"))
+    expect Desk.stamp("b")
+      == Stamp { device: stat.device, inode: stat.inode, changed: stat.changed }
+  }
+}
+
 test "a move changes the stamps of both stages, and work inside a case changes neither" {
   with Desk = small_desk() {
     (a, b) = (Desk.stamp("a"), Desk.stamp("b"))
@@ -80,6 +102,16 @@ test "a move changes the stamps of both stages, and work inside a case changes n
 
     io.rename("desk/a/ada", "desk/b/ada")
     expect Desk.stamp("a") != a and Desk.stamp("b") != b
+  }
+}
+
+test "putting a stage's modification time back, as rsync does, doesn't hide a move" {
+  with Desk = small_desk() {
+    (stamp, stat) = (Desk.stamp("b"), file_details.metadata_of(io.Folder.open_to_read("desk/b")))
+    _ = tasks.sleep(stamp.blind_time())
+    io.rename("desk/a/ada", "desk/b/ada")
+    file_details.set_times("desk/b", stat.modified, stat.accessed)
+    expect Desk.stamp("b") != stamp
   }
 }
 

@@ -44,6 +44,14 @@ test "count shows each stage and the total" with scenarios {
   })
 }
 
+test "a folder that the moves don't name isn't a stage" with scenarios {
+  with_tool(() => {
+    add_cases(["received/ada", "screened/bo", "offered/cy", "archive/ada", "archive/di"])
+    expect run_command("count moves desk")
+      == CommandResult { stdout: "received  1\nscreened  1\noffered   1\nTotal     3\n" }
+  })
+}
+
 test "there's no count if a stage is missing" with scenarios {
   with_tool(() => {
     add_cases(["received/ada", "offered/di"])

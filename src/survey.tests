@@ -17,6 +17,13 @@ test "on a quiet desk, only the stages that could hide a case are listed again" 
   }
 }
 
+test "a quiet stage isn't listed again just because a case has moved elsewhere" {
+  with Desk = BusyDesk([ada_in(0)], during([(4, :put(ada_in(2)))])) {
+    expect run(stages_of("0 -> 1 -> 2"), 6).is_settled
+    expect Desk.list.calls.map(call => call.args.stage).join(" ") == "0 1 2 0 2"
+  }
+}
+
 test "a case that moves on during every listing is caught at the end" {
   with Desk = BusyDesk([ada_in(0)], during([(3, :put(ada_in(1))), (4, :put(ada_in(2)))])) {
     expect run(stages_of("0 -> 1 -> 2"), 2).folders() == [ada_between(2, 2)]
