@@ -135,6 +135,12 @@ pub fn Census.cases(self) -> Map<Text, List<Folder>> {
   }
 
   cases = @folders.values().group_by(folder => folder.name)
+
+  // A case is the folders that have its name, so it has as many as they are.
+  prove every name, case in cases { case.size == @folders_named(name) } by {
+    prove case == @folders.values().filter(folder => folder.name == name)
+  }
+
   prove @is_roll_call(cases.keys())
   prove every names: List<Text> {
     if @is_roll_call(names) { cases.size == names.size }
