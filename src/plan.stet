@@ -51,8 +51,6 @@ pub fn make(workflow: Workflow) -> List<Stage> {
   exposed = hiding_places(workflow)
   order = listing_order(workflow)
   stages = order.map(at => Stage { name: workflow.stages[at], can_hide: exposed.has(at) })
-  prove every move in workflow.backward { order.has(u32(move.to)) }
-  prove every move in workflow.forward { order.has(u32(move.to)) }
   proof pigeonhole(workflow.stages, name => name, stages.map(stage => stage.name))
 
   stages

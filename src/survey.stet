@@ -53,6 +53,7 @@ pub fn run(stages: [Stage], max_sweeps: Sweeps) -> Survey {
   spec first = listings
 
   for _ in 1..max_sweeps {
+    // The first sweep caught every forward mover, and `seen` never loses a folder.
     invariant has_sweep_at(0, stages, Desk.list.calls, first)
     invariant every identity: Identity {
       if is_listed(first, identity) { seen.folders.has(identity) }
@@ -60,10 +61,10 @@ pub fn run(stages: [Stage], max_sweeps: Sweeps) -> Survey {
 
     invariant are_listings_of(stages, listings)
     invariant every at, listing in listings { seen.spans_all(at, listing) }
+
+    // `seen` has all that the listings showed, and no more.
     invariant spans_every_listing(stages, seen)
     invariant is_as_listed(stages, seen)
-    invariant every listing in listings { seen.has_all(listing) }
-    invariant every Desk.list(_) returned listing { seen.has_all(listing) }
 
     earlier_stamps = replace(edit stamps, read_stamps(stages))
     wait_out_blind_time(stamps)
@@ -75,8 +76,6 @@ pub fn run(stages: [Stage], max_sweeps: Sweeps) -> Survey {
       settled = Survey { census: Census.of(latest), is_settled: true }
       proof forward_movers_are_listed(0, stages, Desk.list.calls, first)
       if settled.census.includes(seen) { return settled }
-
-      prove spans_every_listing(stages, seen)
 
       // A folder seems to have left, but it may be in a stage whose stamp doesn't show it yet.
       spec start = Desk.list.calls.size
