@@ -45,6 +45,13 @@ test "where there are no birth times, a folder is known by its device and inode"
   }
 }
 
+test "a listing is in order of name, so that two of one stage can be compared" {
+  with Desk = small_desk() {
+    for name in ["cy", "bo"] { io.make_folders("desk/a/{name}") }
+    expect Desk.list("a").map(sighting => sighting.name) == ["ada", "bo", "cy"]
+  }
+}
+
 test "files, links and hidden folders aren't cases" {
   with Desk = small_desk() {
     io.save("desk/b/notes.txt", "")

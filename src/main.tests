@@ -59,6 +59,11 @@ test "there's no count if a stage is missing" with scenarios {
   })
 }
 
+test "six sweeps are allowed, unless the user says otherwise" {
+  options = Count {}
+  expect options.sweeps == 6
+}
+
 test "one sweep isn't enough" with scenarios {
   with_tool(() => {
     result = run_command("count moves desk --sweeps 1")
