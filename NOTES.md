@@ -4,6 +4,7 @@
 - **What makes two different folders the same case?** The spec doesn't say. Here it's having exactly the same name. So a copy that was given another name, such as `ada (copy)`, is a case of its own, and two applicants whose folders have one name are reported as one copied case.
 - **Which stage does a copied case belong to?** The survey doesn't guess. The case adds one to the total, and widens the range of each stage that has one of its folders.
 - **Which moves are forward?** Moves that go both ways don't settle that, so the file of moves says it with its arrows.
+- **What should a range promise if the desk never settles, and cases move back?** Here it covers where each case was seen. Those sightings were at different times, so there may be no one moment at which all the ranges held. The report warns that cases were still moving.
 
 ## Rules that must always hold
 1. Each case adds exactly one to the total, however often it's seen, and however many copies it has.
@@ -15,6 +16,8 @@
 
 ## Other rules
 - Files, symbolic links and folders whose names begin with a dot aren't cases.
+- A folder goes by the last name that it was seen with. So on a desk that doesn't settle, a folder that takes over another's name during the last sweep may be counted as one case with it.
+- The extra listing of every stage, before a folder is taken to have left, doesn't count toward `--sweeps`.
 - A case folder that the user may not open is still counted, by its device and inode alone.
 - A folder of the desk that the moves don't name isn't a stage, so a case that's moved there has left.
 - A stage that's missing, can't be read or is a symbolic link stops the count. It's never taken to be empty.

@@ -41,17 +41,26 @@ The file of moves has any number of lines like these. The earlier stage is alway
 6. A name that had several folders is searched for twice more. Only folders that both searches find are reported, since those existed together.
 
 ## What's proved
-- A sweep sees every folder that exists throughout it and never moves to a stage that's listed earlier, and every forward move leads to one that's listed later. This assumes that Linux lists a folder that stays in place, under one name, for a whole listing.
-- An unsettled survey keeps every folder that it saw. Each folder that's kept belongs to exactly one case, which is the one of its name.
-- A stage's range holds its true count, provided that each case was somewhere between the stages where one of its folders was seen.
-- Duplicates differ in device or inode, and each was found by both searches.
-- A stage that a backward move leads to is always listed again.
-- The program only reads files.
+The proofs start from the moves as they were parsed, and from the disk's answers. They end at the rows that the report is made of.
+
+- **A forward mover is never missed.** Settled or not, a survey has every folder that exists throughout it and never moves to a stage that's listed earlier. Each stage is in the order once, and every forward move leads to a later one. This assumes that a listing has every folder that stays in its stage meanwhile, which Linux only promises if the folder keeps its name. It assumes nothing about change times.
+- **Each case adds exactly one to the total.** The total is the number of different names among the survey's folders, and each folder belongs to the case of its name.
+- **Folders are counted where they were seen.** A folder's name, and its earliest and furthest stages, are ones that it was listed with. An unsettled survey counts every folder that it saw toward every stage that listed it. A settled one has just the folders of its last revisit, with the listings that the revisit kept.
+- **A stage's row shows its own range.** That holds its true count, provided that no case was missed, and each was somewhere between the stages where one of its folders was seen.
+- **Duplicates differ in device or inode,** and each was found by both searches.
+- **Copies are looked for whether or not the desk settled.** Every name that has two folders in the survey is searched for twice, in every stage. If both searches find the same two different folders, it's among the copies to report, and the exit code is 1.
+- **Stages that could hide a case are listed again.** Those are the ones that a backward move leads to, and all that forward moves lead to from there.
+- **The warning is printed** just when the desk didn't settle.
+- **The program only reads files.**
 
 ## What's only tested
-- That a settled survey is exact for one moment, and so drops only folders that have left. This relies on the stages' change times.
-- That the stages beyond a backward move's target are revisited, and that a case has to dodge every sweep to be missed.
-- That ranges are no wider than step 5 says, and that copies do get reported.
-- Reading the moves, reading identities from the disk, and the printed report, including its total.
+- That a settled survey is exact for one moment. This relies on the stages' change times, and on the wait for the disk's clock. It's proved that the wait comes before the listings, and that the time worked out for each stage is longer than a tick. The sleep itself is tested.
+- That a case that moves back or is renamed has to dodge every sweep to be missed. This relies on change times too.
+- That an unsettled survey's ranges all hold at one moment if cases only move forward. Each case that moves back can put them out by one.
+- That ranges are no wider than step 5 says.
+- That the searches find a copy that's moving forward, and that the folders which they report existed together.
+- Reading the moves; reading listings, identities, birth times and change times from the disk; and the report's layout, including the text of its list of copies.
 
-Generated tests compare surveys with the full history of a fake desk, and test/motion.py races the built program against processes that move real folders. It hasn't been tried on a network disk, whose cached listings may break the assumption above. On ext4, a quiet desk of a million cases took 9 seconds and 380 MB.
+Generated tests compare surveys with the full history of a fake desk. They draw its moves, with branches and moves back, what staff do, its clock's tick, and whether a listing catches folders that pass through. test/motion.py races the built program against processes that move and copy real folders. test/reused_inode.py checks birth times on a real disk, and is skipped if that keeps none or doesn't reuse inodes.
+
+Disks that keep whole seconds, and change times that lag, are only tried on the fake desk. It hasn't been tried on a network disk, whose cached listings may break the assumption above. On ext4, a quiet desk of a million cases took 9 seconds and 380 MB.
