@@ -114,3 +114,16 @@ test "a case that's deleted isn't counted once the desk settles" {
     expect survey.is_settled and survey.folders().is_empty()
   }
 }
+
+test "a case that takes the name that another has given up is still a case of its own" {
+  bo = Placed { name: "bo", inode: 2, stage: 1 }
+  call = each(0..12)
+  script = during([
+    (call, :put(Placed { ..ada_in(0), name: "ada king" })),
+    (call, :put(Placed { ..bo, name: "ada" })),
+  ])
+
+  with Desk = BusyDesk([ada_in(0), bo], script) {
+    expect run(stages_of("0 -> 1"), 2).census.cases().size == 2
+  }
+}
