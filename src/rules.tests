@@ -41,6 +41,16 @@ fn script(start: [Placed], steps: [Step]) -> List<List<Action>> {
   during(actions)
 }
 
+// Adds a case that goes to and fro all the while.
+fn never_settling(take actions: List<List<Action>>) -> List<List<Action>> {
+  actions.grow_to(100, [])
+  for call in 0..100 {
+    actions[call].push(:put(Placed { name: "restless", inode: -1, stage: call % 3 }))
+  }
+
+  actions
+}
+
 fn four_cases(stages: [Place; 4]) -> List<Placed> {
   List.filled_by(4, inode => Placed { name: "case {inode}", inode, stage: stages[inode] })
 }
@@ -146,6 +156,31 @@ test "if cases only move forward, the total is exact and the ranges all hold at 
   }
 }
 
+test "cases that never share a name are counted apart, however names change hands" (
+  layout: Layout,
+  habits: Habits,
+  places: [Place; 4],
+  renames: List<(Small, Small, Small)>,
+  extra_sweeps: Small,
+) {
+  // Each case is renamed once at most, to the one name that's free, and may move on as well.
+  start = four_cases(places)
+  var free = "spare", renamed = Set<Int>(), actions = List<(Int, Action)>()
+  var call = 5 * each(0..12)
+  for (pause, inode, choice) in renames {
+    if not renamed.add(inode) { continue }
+    call += pause
+    name = replace(edit free, start[inode].name)
+    stage = layout.next(places[inode]).get(choice) else places[inode]
+    actions.push((call, :put(Placed { name, inode, stage })))
+  }
+
+  with Desk = desk_with(habits, start, never_settling(during(actions))) {
+    cases = survey.run(layout.stages(), 2 + extra_sweeps).census.cases()
+    expect cases.count((name, _) => name != "restless") == 4
+  }
+}
+
 // The stage that a folder is in, as its position in the plan.
 fn position_of(stages: [Stage], state: [Placed], folder: Placed) -> Size {
   now = state.first_where(each => each.inode == folder.inode) else panic("nothing is deleted")
@@ -219,14 +254,7 @@ test "an unsettled survey's ranges are just as wide as its listings call for" (
   start = four_cases(places)
   stages = layout.stages()
 
-  // One more case goes to and fro all the while, so that the desk never settles.
-  var actions = script(start, steps)
-  actions.grow_to(100, [])
-  for call in 0..100 {
-    actions[call].push(:put(Placed { name: "restless", inode: -1, stage: call % 3 }))
-  }
-
-  var desk = desk_with(habits, start, actions)
+  var desk = desk_with(habits, start, never_settling(script(start, steps)))
   with Desk = edit desk {
     findings = survey.run(stages, 2 + extra_sweeps)
     expect not findings.is_settled
