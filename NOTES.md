@@ -16,8 +16,8 @@
 
 ## Other rules
 - Files, symbolic links and folders whose names begin with a dot aren't cases.
-- A folder goes by the last name that it was seen with. So on a desk that doesn't settle, a folder that takes over another's name during the last sweep may be counted as one case with it.
-- The extra listing of every stage, before a folder is taken to have left, doesn't count toward `--sweeps`.
+- A folder goes by the last name that it was seen with. The extra listing for shared names only corrects those, and the names that they turn out to have taken.
+- The extra listings of every stage, before a folder is taken to have left or to share a name, don't count toward `--sweeps`.
 - A case folder that the user may not open is still counted, by its device and inode alone.
 - A folder of the desk that the moves don't name isn't a stage, so a case that's moved there has left.
 - A stage that's missing, can't be read or is a symbolic link stops the count. It's never taken to be empty.

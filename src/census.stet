@@ -165,6 +165,99 @@ pub spec fn Census.folders_named(self, name: Str) -> Int {
   @folders.values().count(folder => folder.name == name)
 }
 
+// The names that several folders have.
+pub fn Census.shared_names(self) -> List<Text> {
+  claim every _, folder in @folders {
+    if @folders_named(folder.name) >= 2 { result.has(folder.name) }
+  }
+
+  claim every identity, folder in @folders {
+    if @shares_name(identity) { result.has(folder.name) }
+  }
+
+  @cases().filter((_, folders) => folders.size > 1).keys()
+}
+
+// The folder is counted as one case with another.
+pub spec fn Census.shares_name(self, identity: Identity) -> Bool {
+  @folders.get(identity) is some(folder)
+    and any other, namesake in @folders { other != identity and namesake.name == folder.name }
+}
+
+pub spec fn Census.only_differs_in_names(self, other: Census) -> Bool {
+  every identity: Identity {
+    @folders.get(identity)?.earliest == other.folders.get(identity)?.earliest
+      and @folders.get(identity)?.furthest == other.folders.get(identity)?.furthest
+  }
+}
+
+// Gives folders that seem to share a name the ones that they had in a later sweep. The rest keep
+// theirs, since a name may have changed hands during that sweep too.
+pub fn Census.correct_names(edit self, later: Census) {
+  claim @only_differs_in_names(old self)
+  claim every identity, folder in @folders {
+    (old @folders).get(identity)?.name == folder.name
+      or later.folders.get(identity)?.name == folder.name
+  }
+
+  // No folder is counted as one case with another by a name that it's known to have given up.
+  claim every identity, folder in later.folders {
+    if @shares_name(identity) { @folders.get(identity)?.name == folder.name }
+  }
+
+  doubtful = @doubtful_names(later)
+  for identity, newer in later.folders {
+    invariant every key, folder in old @folders {
+      is_due = not _rest.has(key) and doubtful.has(folder.name)
+      @folders.get(key)?.name
+        == if is_due and later.folders.get(key) is some(seen) { seen.name } else { folder.name }
+    }
+
+    edit folder = @folders.get(identity) else continue
+    if doubtful.has(folder.name) { folder.name = newer.name }
+  }
+}
+
+// The shared names, and those that correcting them would go on to share.
+fn Census.doubtful_names(self, later: Census) -> Set<Text> {
+  claim every identity, folder in @folders {
+    if @shares_name(identity) { result.has(folder.name) }
+  }
+
+  claim every identity, folder in @folders {
+    if result.has(folder.name) and later.folders.get(identity) is some(newer) {
+      result.has(newer.name)
+    }
+  }
+
+  var renamed_to = Map<Text, List<Text>>()
+  for identity, folder in @folders {
+    invariant every key, earlier in @folders {
+      if not _rest.has(key) and later.folders.get(key) is some(seen) and seen.name != earlier.name {
+        renamed_to.get(earlier.name) is some(names) and names.has(seen.name)
+      }
+    }
+
+    newer = later.folders.get(identity) else continue
+    if newer.name != folder.name { renamed_to.get_or_insert(folder.name, []).push(newer.name) }
+  }
+
+  var doubtful = Set<Text>(), pending = @shared_names()
+  spec shared = pending
+  while pending.pop() is some(name) {
+    invariant every first in shared { doubtful.has(first) or pending.has(first) }
+    invariant every from, names in renamed_to {
+      if doubtful.has(from) {
+        every next in names { doubtful.has(next) or pending.has(next) }
+      }
+    }
+
+    if doubtful.add(name) and renamed_to.get(name) is some(names) { pending.extend(names) }
+  }
+
+  doubtful
+}
+
 // How many cases were in a stage and no other, and how many may have been there.
 pub data Count { low: Size, high: Size }
 

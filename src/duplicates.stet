@@ -40,12 +40,7 @@ pub fn find(stages: [Stage], census: Census) -> List<Duplicate> {
     }
   }
 
-  suspects = census.cases().filter((_, folders) => folders.size > 1).keys()
-  prove every _, folder in census.folders {
-    if census.folders_named(folder.name) >= 2 { suspects.has(folder.name) }
-  }
-
-  suspects.sorted().filter_map(name => confirm(stages, name))
+  census.shared_names().sorted().filter_map(name => confirm(stages, name))
 }
 
 // Folders that are found in both of two searches all existed together, between the two.

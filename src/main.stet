@@ -16,7 +16,7 @@ type Command =
   | plan(moves: cli.File)  // show the order in which the stages would be listed
 
 data Count {
-  sweeps: survey.Sweeps = 6,  // how many sweeps to make at most, if cases keep moving
+  sweeps: survey.Sweeps = 6,  // how many sweeps to allow for the desk to settle
 }
 
 Command is cli.Cli

@@ -256,7 +256,7 @@ test "an unsettled survey's ranges are just as wide as its listings call for" (
 
   var desk = desk_with(habits, start, never_settling(script(start, steps)))
   with Desk = edit desk {
-    findings = survey.run(stages, 2 + extra_sweeps)
+    findings = survey.sweep_until_settled(stages, 2 + extra_sweeps)
     expect not findings.is_settled
 
     var glimpses = List<Glimpse>()

@@ -2,17 +2,49 @@
 part forward_proof
 
 import tasks
-import ./census { Census, Identity, Sighting, is_listed, lists, lists_as }
+import ./census { Census, Identity, Sighting, is_listed, is_listed_as, lists, lists_as }
 import ./desk { Desk, Stamp }
 import ./plan { Stage }
 
-// The most sweeps to make. One alone could miss a case that moves back, and could never settle.
+// How many sweeps the desk has to settle in. One alone could miss a case that moves back.
 pub type Sweeps = Int where it >= 2, "has to be at least 2"
 
 // If the desk settled, the census is of that one moment. Otherwise it has all that any sweep saw.
 pub data Survey { census: Census, is_settled: Bool }
 
 pub fn run(stages: [Stage], max_sweeps: Sweeps) -> Survey {
+  // It has the folders that the sweeps found, in the stages where they found them.
+  claim if succeeds {
+    last sweep_until_settled(stages, max_sweeps) returned swept
+      and result.is_settled == swept.is_settled
+      and result.census.only_differs_in_names(swept.census)
+      and if swept.is_settled { identical(result, swept) }
+  }
+
+  // No folder is given a name that no listing showed.
+  claim if succeeds { is_as_listed(stages, result.census) }
+
+  // On a moving desk, folders are only one case if the last full sweep has no other name for them.
+  claim if succeeds and not result.is_settled {
+    every identity, folder in result.census.folders {
+      if result.census.shares_name(identity) {
+        last sweep(stages) returned listings
+          and if is_listed(listings, identity) { is_listed_as(listings, folder.name, identity) }
+      }
+    }
+  }
+
+  var survey = sweep_until_settled(stages, max_sweeps)
+
+  // These names were seen at different times, so one folder may just have taken over another's.
+  if not survey.is_settled and not survey.census.shared_names().is_empty() {
+    survey.census.correct_names(Census.of(sweep(stages)))
+  }
+
+  survey
+}
+
+pub fn sweep_until_settled(stages: [Stage], max_sweeps: Sweeps) -> Survey {
   // However quiet the desk seems, there's a full sweep and a revisit.
   claim if succeeds {
     sweep(stages) returned _ and revisit(stages, _, _) returned _

@@ -108,6 +108,30 @@ def check_copies_while_moving(desk):
     assert survey(desk) == Report(CASES + COPIES, True, set(names))
 
 
+def renumber(desk):
+    """Gives each case the name that the one before it has just given up."""
+    for case in range(CASES):
+        stage = f"{desk}/{STAGES[case % len(STAGES)]}"
+        os.rename(f"{stage}/{case}", f"{stage}/{case - 1}")
+        time.sleep(0.0005)
+
+
+def check_names_changing_hands(desk):
+    make_desk(desk, 0)
+    for case in range(CASES):
+        os.mkdir(f"{desk}/{STAGES[case % len(STAGES)]}/{case}")
+
+    renumbering = multiprocessing.Process(target=renumber, args=(desk,))
+    renumbering.start()
+    results = []
+    while renumbering.is_alive():
+        results.append(survey(desk, "--sweeps", "2"))
+
+    assert renumbering.exitcode == 0
+    assert not all(report.is_settled for report in results), "no survey met a rename"
+    assert all(report.total == CASES and not report.copied for report in results), results
+
+
 def delete_and_remake(old, new):
     os.rmdir(old)
     os.mkdir(new)
@@ -129,6 +153,7 @@ if __name__ == "__main__":
     assert max(totals) <= CASES, totals
 
     check_copies_while_moving("copied")
+    check_names_changing_hands("renumbered")
 
     make_desk("large", 100_000)
     assert survey("large") == Report(100_000, True, set())
