@@ -3,6 +3,7 @@ import io
 import system { FakeDisk }
 import tasks
 import unix { FileIdentity }
+import ./census { Census }
 
 with Fs, Disk, FileInfo, FileControl = FakeDisk.new()
 
@@ -28,11 +29,11 @@ test "a folder keeps its identity when it's moved and renamed, and a new one has
 
 test "a folder that has a deleted one's inode is told from it by its birth time" {
   with Desk = small_desk() {
-    FileInfo.id_of.answer_next(:ok(FileIdentity { mount: 1, created: 100 }))
+    next_is_born(100)
     deleted = Desk.list("a")[0].identity
     expect deleted.born == 100
 
-    FileInfo.id_of.answer_next(:ok(FileIdentity { mount: 1, created: 200 }))
+    next_is_born(200)
     expect Desk.find("a", "ada") == Identity { ..deleted, born: 200 }
   }
 }
@@ -132,5 +133,21 @@ test "a failing disk never gives a listing that's short" {
     }
 
     expect listing.size == 1
+  }
+}
+
+// The fake disk keeps no birth times, so this gives one to the next folder that's opened.
+fn next_is_born(time: Int) {
+  FileInfo.id_of.answer_next(:ok(FileIdentity { mount: 1, created: time }))
+}
+
+test "a case that's locked and renamed between two sweeps counts once" {
+  with Desk = small_desk() {
+    next_is_born(100)
+    var seen = Census.of([Desk.list("a"), Desk.list("b")])
+    io.rename("desk/a/ada", "desk/b/ada (sealed)")
+    file_details.chmod("desk/b/ada (sealed)", 0)
+    seen.record([Desk.list("a"), Desk.list("b")])
+    expect seen.cases().keys() == ["ada (sealed)"]
   }
 }
