@@ -151,3 +151,32 @@ test "a case that's locked and renamed between two sweeps counts once" {
     expect seen.cases().keys() == ["ada (sealed)"]
   }
 }
+
+type Stage = a | b
+type Name = ada | bo
+
+// How a folder is when it's next looked at. If `is_new`, it has replaced one that had its inode.
+data Look { stage: Stage, name: Name, is_locked: Bool, is_new: Bool, is_by_name: Bool }
+
+test "whatever is done to a folder, it keeps the identity that it was first seen with" (
+  looks: List<Look>,
+) {
+  with Desk = small_desk() {
+    var path: Path = "desk/a/ada", born = 100, first: Identity? = none
+    for look in looks {
+      (stage, name) = (look.stage.name, look.name.name)
+      file_details.chmod(path, 0o700)
+      io.rename(replace(edit path, "desk/{stage}/{name}"), "desk/{stage}/{name}")
+      if look.is_new {
+        born += 1
+        first = none
+      }
+
+      if look.is_locked { file_details.chmod(path, 0) } else { next_is_born(born) }
+
+      identity = if look.is_by_name { Desk.find(stage, name) } else { Desk.list(stage)[0].identity }
+      if first is none { first = identity }
+      expect identity is not none and identity == first
+    }
+  }
+}
