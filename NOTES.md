@@ -7,7 +7,7 @@
 - **What should a range promise if the desk never settles, and cases move back?** Here it covers where each case was seen. Those sightings were at different times, so there may be no one moment at which all the ranges held. The report warns that cases were still moving.
 
 ## Rules that must always hold
-1. Each case adds exactly one to the total, however often it's seen, and however many copies it has.
+1. Each case adds exactly one to the total, however often it's seen, however many copies it has, and whoever may open it.
 2. A case that's there for the whole survey, and only moves forward, is never missed.
 3. Two folders are called duplicates only if they have different identities, and both are confirmed present.
 4. Every stage where a backward move could hide a case is listed again.
@@ -18,7 +18,7 @@
 - Files, symbolic links and folders whose names begin with a dot aren't cases.
 - A folder goes by the last name that it was seen with. The extra listing for shared names only corrects those, and the names that they turn out to have taken.
 - The extra listings of every stage, before a folder is taken to have left or to share a name, don't count toward `--sweeps`.
-- A case folder that the user may not open is still counted, by its device and inode alone.
+- A case folder that the user may not open is still counted, and is known by its device and inode alone for the rest of the survey.
 - A folder of the desk that the moves don't name isn't a stage, so a case that's moved there has left.
 - A stage that's missing, can't be read or is a symbolic link stops the count. It's never taken to be empty.
 - Forward moves that go in a circle are refused, and the circle is named.

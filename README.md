@@ -63,4 +63,4 @@ The proofs start from the moves as they were parsed, and from the disk's answers
 
 Generated tests compare surveys with the full history of a fake desk. They draw its moves, with branches and moves back, what staff do, its clock's tick, and whether a listing catches folders that pass through. test/motion.py races the built program against processes that move and copy real folders. test/reused_inode.py checks birth times on a real disk, and is skipped if that keeps none or doesn't reuse inodes.
 
-Disks that keep whole seconds, and change times that lag, are only tried on the fake desk. It hasn't been tried on a network disk, whose cached listings may break the assumption above. On ext4, a quiet desk of a million cases took 9 seconds and 380 MB.
+Disks that keep whole seconds, and change times that lag, are only tried on the fake desk. It hasn't been tried on a network disk, whose cached listings may break the assumption above. On ext4, a quiet desk of a million cases took 9 seconds and 430 MB.

@@ -8,10 +8,10 @@ import ./census { Identity, Sighting }
 pub port Desk {
   // Returns a stage's case folders, by name. A listing takes time, and a folder that arrives,
   // leaves or is renamed meanwhile may or may not be in it. Every other folder of the stage is.
-  list(stage: Str) readonly -> List<Sighting> fails io.Error
+  list(stage: Str) -> List<Sighting> fails io.Error
 
   // Returns the identity of the folder that has this name in the stage now.
-  find(stage: Str, name: Str) readonly -> Identity? fails io.Error
+  find(stage: Str, name: Str) -> Identity? fails io.Error
 
   stamp(stage: Str) readonly -> Stamp fails io.Error
 }
@@ -30,12 +30,19 @@ pub fn Stamp.blind_time(self) -> Duration {
 }
 
 // A folder that has a subfolder for each stage.
-pub type OnDisk { top: io.Folder }
+pub type OnDisk {
+  top: io.Folder,
+  births: Map<(Int, Int), Birth> = Map(),  // by device and inode
+}
+
+// The birth time that an inode goes by. It's fixed once it couldn't be read, since a later reading
+// can't tell whether the folder that was seen then was the old one or a new one.
+data Birth { time: Int?, is_fixed: Bool = false }
 
 pub fn open(path: Path) -> OnDisk { OnDisk { top: io.Folder.open_to_read(path) } }
 
 pub OnDisk is Desk {
-  fn list(self, stage: Str) -> List<Sighting> {
+  fn list(edit self, stage: Str) -> List<Sighting> {
     folder = @top.subfolder(stage)
     entries = match FileInfo.read_folder(folder.handle) {
       :ok(all) => all
@@ -46,14 +53,14 @@ pub OnDisk is Desk {
     for entry in entries {
       name = entry.text()
       if name.starts_with(".") { continue }
-      if identify(folder, name) is some(identity) { sightings.push(Sighting { name, identity }) }
+      if @identify(folder, name) is some(identity) { sightings.push(Sighting { name, identity }) }
     }
 
     sightings.sort_by(sighting => sighting.name[..])
     sightings
   }
 
-  fn find(self, stage: Str, name: Str) -> Identity? { identify(@top.subfolder(stage), name) }
+  fn find(edit self, stage: Str, name: Str) -> Identity? { @identify(@top.subfolder(stage), name) }
 
   fn stamp(self, stage: Str) -> Stamp {
     metadata = file_details.metadata_of(@top.subfolder(stage))
@@ -61,9 +68,18 @@ pub OnDisk is Desk {
   }
 }
 
+// A folder keeps its identity when the user gains or loses the right to read its birth time.
+fn OnDisk.identify(edit self, stage: io.Folder, name: Str) -> Identity? {
+  found = try read_identity(stage, name)
+  edit birth = @births.get_or_insert((found.device, found.inode), Birth { time: found.born })
+  if found.born is none { birth.is_fixed = true }
+  if not birth.is_fixed { birth.time = found.born }
+  Identity { ..found, born: birth.time }
+}
+
 // Returns none if the name has gone, or isn't a folder's. It opens the folder, so that each part of
 // the identity is of the same one, even if that moves meanwhile.
-fn identify(stage: io.Folder, name: Str) -> Identity? {
+fn read_identity(stage: io.Folder, name: Str) -> Identity? {
   folder = stage.subfolder(name) catch e {
     if e.reason is :missing | :not_folder | :link { return none }
     if e.reason is :denied { return identify_unopened(stage, name) }

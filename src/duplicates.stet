@@ -102,8 +102,7 @@ spec fn includes(folders: [Found], identity: Identity) -> Bool {
   any folder in folders { folder.identity == identity }
 }
 
-// One search may find a moving folder twice. Birth times don't tell folders apart here, because a
-// folder's can only be read while it may be opened.
+// One search may find a folder several times. Folders that exist together never share an inode.
 fn in_both(first: [Found], second: [Found]) -> List<Found> {
   claim are_different(result)
   claim every folder in result { includes(first, folder.identity) and second.has(folder) }
