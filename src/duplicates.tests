@@ -27,3 +27,7 @@ test "folders that never existed together aren't duplicates" {
 test "a copy that's deleted before it's confirmed isn't reported" {
   expect confirmed([ada(1, 0), ada(2, 2)], [(each(0..=5), :delete(2))]) == "no duplicate"
 }
+
+test "a copy that's moved back during the searches is still reported" {
+  expect confirmed([ada(1, 0), ada(2, 2)], [(each(0..12), :put(ada(2, 1)))]) is "0 1" | "0 2"
+}
