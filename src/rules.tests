@@ -304,3 +304,25 @@ test "a copied case counts once, and is reported unless one of its folders moves
     }
   }
 }
+
+test "a copy that the survey saw is reported, unless one of its folders moves back twice" (
+  layout: Layout,
+  places: [Place; 4],
+  moves: List<(Small, Small, Place)>,
+) {
+  if places[0] == places[1] { return }  // One stage can't have two folders of one name.
+  var start = four_cases(places)
+  start[1].name = "case 0"
+
+  stages = layout.stages()
+  seen = with Desk = BusyDesk(start, []) { survey.run(stages, 2).census }
+
+  steps = moves.map(((pause, folder, to)) => Step { pause, folder, deed: :drag(to) })
+  quiet = List.filled(each(0..20), List<Action>())
+  with Desk = BusyDesk(start, quiet + script(start, steps)) {
+    copied = duplicates.find(stages, seen).map(duplicate => duplicate.name)
+    if start[..2].all(folder => dodges(layout, Desk.history, folder) is some(0 | 1)) {
+      expect copied == ["case 0"]
+    }
+  }
+}
