@@ -38,7 +38,7 @@ The file of moves has any number of lines like these. The earlier stage is alway
 3. Further sweeps revisit the stages that a case can reach after moving back, and any other stage whose change time has moved. To be missed, a case has to move back, or be renamed, during every sweep.
 4. The desk has *settled* when two sweeps agree and no stage changed during the second. The counts are then those of one moment, and only copies cause ranges. If a folder that was seen earlier is no longer there, every stage is first listed once more, and that has to agree too.
 5. If it hasn't settled after 6 sweeps (`--sweeps N`), the report says so, and counts every case that any sweep saw. A case that was seen in several stages widens the ranges of those, and of the stages listed between them. If folders seem to share a name, every stage is listed once more, in case one has just taken over the other's.
-6. A name that had several folders is searched for twice more. Only folders that both searches find are reported, since those existed together.
+6. A name that had several folders is searched for twice more. Each search goes through the stages twice, so that one move back can't hide a folder. Only folders that both searches find are reported, since those existed together.
 
 ## What's proved
 The proofs start from the moves as they were parsed, and from the disk's answers. They end at the rows that the report is made of.

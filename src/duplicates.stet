@@ -70,6 +70,7 @@ fn confirm(stages: [Stage], name: Str) -> Duplicate? {
 }
 
 // It looks in every stage, in the plan's order, so that a folder that has moved on is still found.
+// Then it looks again, for one that moved back meanwhile.
 fn search(stages: [Stage], name: Str) -> List<Found> {
   claim if succeeds {
     every folder in result {
@@ -90,9 +91,11 @@ fn search(stages: [Stage], name: Str) -> List<Found> {
   }
 
   var folders = List<Found>()
-  for stage in stages {
-    identity = Desk.find(stage.name, name) else continue
-    folders.push(Found { stage: stage.name, identity })
+  for _ in 0..2 {
+    for stage in stages {
+      identity = Desk.find(stage.name, name) else continue
+      folders.push(Found { stage: stage.name, identity })
+    }
   }
 
   folders
