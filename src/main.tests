@@ -102,8 +102,9 @@ test "a desk that doesn't settle gets a warning, and its copies are still report
       offered   1 to 2
       Total          3
 
-      Cases were still moving when the survey ended. One that kept moving back, or
-      that came or went meanwhile, may be missed, or counted where it no longer is.
+      Cases were still moving when the survey ended. One that kept moving back or
+      being renamed, or that came or went, may be missed, or counted where it no
+      longer is. One that was both renamed and copied may be counted twice.
 
       Copied instead of moved:
         ada: received, offered

@@ -7,8 +7,9 @@ import ./plan { Stage }
 import ./survey { Survey }
 
 const unsettled_warning = """
-  Cases were still moving when the survey ended. One that kept moving back, or
-  that came or went meanwhile, may be missed, or counted where it no longer is.
+  Cases were still moving when the survey ended. One that kept moving back or
+  being renamed, or that came or went, may be missed, or counted where it no
+  longer is. One that was both renamed and copied may be counted twice.
   """
 
 pub fn of_plan(stages: [Stage]) -> Text {
