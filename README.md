@@ -43,12 +43,13 @@ The file of moves has any number of lines like these. The earlier stage is alway
 ## What's proved
 The proofs start from the moves as they were parsed, and from the disk's answers. They end at the rows that the report is made of.
 
-- **A forward mover is never missed.** Settled or not, a survey has every folder that exists throughout it and never moves to a stage that's listed earlier. Each stage is in the order once, and every forward move leads to a later one. This assumes that a listing has every folder that stays in its stage meanwhile, which Linux only promises if the folder keeps its name. It assumes nothing about change times.
-- **Each case adds exactly one to the total.** The total is the number of different names among the survey's folders, and each folder belongs to the case of its name.
-- **Folders are counted where they were seen.** A folder's name, and its earliest and furthest stages, are ones that it was listed with. An unsettled survey counts every folder that it saw toward every stage that listed it. A settled one has just the folders of its last revisit, with the listings that the revisit kept.
+- **A forward mover is never missed.** Settled or not, a survey has every folder that exists throughout it and never moves to a stage that's listed earlier. Each stage is in the order once, and every forward move leads to a later one. This assumes that a listing has every folder that stays in its stage meanwhile, which Linux only promises if the folder keeps its name. It also assumes that the folder keeps its identity, but nothing about change times.
+- **Each name adds exactly one to the total.** The total is the number of different names among the survey's folders, and each folder belongs to the case of its name.
+- **A shared name is checked.** An unsettled survey only counts a folder as one case with another if its last full sweep saw it under that name, or didn't see it.
+- **Folders are counted where they were seen.** A folder's name, and its earliest and furthest stages, are ones that it was listed with. An unsettled survey counts every folder that it saw toward every stage that listed it, apart from the extra listing of step 5, which only changes names. A settled one has just the folders of its last revisit, with the listings that the revisit kept.
 - **A stage's row shows its own range.** That holds its true count, provided that no case was missed, and each was somewhere between the stages where one of its folders was seen.
 - **Duplicates differ in device or inode,** and each was found by both searches.
-- **Copies are looked for whether or not the desk settled.** Every name that has two folders in the survey is searched for twice, in every stage. If both searches find the same two different folders, it's among the copies to report, and the exit code is 1.
+- **Copies are looked for whether or not the desk settled.** Every name that has two folders in the survey is searched for in every stage. If both searches find the same two different folders, it's among the copies to report, and the exit code is 1.
 - **Stages that could hide a case are listed again.** Those are the ones that a backward move leads to, and all that forward moves lead to from there.
 - **The warning is printed** just when the desk didn't settle.
 - **The program only reads files.**
@@ -57,10 +58,12 @@ The proofs start from the moves as they were parsed, and from the disk's answers
 - That a settled survey is exact for one moment. This relies on the stages' change times, and on the wait for the disk's clock. It's proved that the wait comes before the listings, and that the time worked out for each stage is longer than a tick. The sleep itself is tested.
 - That a case that moves back or is renamed has to dodge every sweep to be missed. This relies on change times too.
 - That an unsettled survey's ranges all hold at one moment if cases only move forward. Each case that moves back can put them out by one.
+- That cases stay apart when a name changes hands, if each is renamed at most once and only moves forward.
+- That a folder keeps its identity when it's moved, renamed, locked or unlocked.
 - That ranges are no wider than step 5 says.
-- That the searches find a copy that's moving forward, and that the folders which they report existed together.
+- That the searches find a copy that moves forward, or back once, and that the folders which they report existed together. Where there's no birth time, that assumes that their inodes aren't reused between the searches.
 - Reading the moves; reading listings, identities, birth times and change times from the disk; and the report's layout, including the text of its list of copies.
 
 Generated tests compare surveys with the full history of a fake desk. They draw its moves, with branches and moves back, what staff do, its clock's tick, and whether a listing catches folders that pass through. test/motion.py races the built program against processes that move and copy real folders. test/reused_inode.py checks birth times on a real disk, and is skipped if that keeps none or doesn't reuse inodes.
 
-Disks that keep whole seconds, and change times that lag, are only tried on the fake desk. It hasn't been tried on a network disk, whose cached listings may break the assumption above. On ext4, a quiet desk of a million cases took 9 seconds and 430 MB.
+Disks that keep whole seconds, and change times that lag, are only tried on the fake desk, and folders that may not be opened only on the fake disk. It hasn't been tried on a network disk, whose cached listings may break the assumption above. On ext4, a quiet desk of a million cases took 9 seconds and 430 MB.
