@@ -1,12 +1,7 @@
 # Notes
 
 ## Open questions
-- **What makes two different folders the same case?** The spec doesn't say. Here it's having exactly the same name. So a copy that was given another name, such as `ada (copy)`, is a case of its own, and two applicants whose folders have one name are reported as one copied case.
-- **Which stage does a copied case belong to?** The survey doesn't guess. The case adds one to the total, and widens the range of each stage that has one of its folders.
-- **Which moves are forward?** Moves that go both ways don't settle that, so the file of moves says it with its arrows.
-- **What should a range promise if the desk never settles, and cases move back?** Here it covers where each case was seen. Those sightings were at different times, so there may be no one moment at which all the ranges held. The report warns that cases were still moving. The alternative is to let each case that could have moved back widen every stage that it could reach, which would leave most ranges starting at 0.
-- **Does a case that keeps being renamed "only move forward"?** Here it doesn't. Linux may leave a folder out of a listing during which it's renamed, so one that's renamed during every sweep can be missed, and the report warns of that. The alternatives are to follow the stages with inotify, or to give no count unless the desk settles.
-- **Is a case that's both renamed and copied during a survey still one case?** Here it is if the desk settles. Otherwise it may be counted under each name, and the report warns of that. A move to another disk is such a copy. In the listings, it looks just like one case leaving and another arriving. Telling those apart would take an id inside each folder.
+- **Is the folder of a case that has left "another case's folder"?** Say that cy and bo are both gone, and are found at `archive/cy` and `archive/cy/bo`. Here it isn't, since a case is a folder in a stage. Both paths are shown, but they don't make the exit code 1.
 
 ## Rules that must always hold
 1. Each case adds exactly one to the total, however often it's seen, however many copies it has, and whoever may open it.
@@ -14,9 +9,17 @@
 3. Two folders are called duplicates only if they have different identities, and both are confirmed present.
 4. Every stage where a backward move could hide a case is listed again.
 5. A stage's count is never more certain than what was seen: a case that may be in several stages widens the range of each.
-6. The survey never changes the desk.
+6. The desk is never changed, and saving leaves only the roll, which is replaced whole or not at all.
+7. The books balance: before + arrived − gone = now, which is the Total. Each old case is paired once or gone, and each new one is paired once or arrived.
+8. Between settled surveys without copies, a case whose identity is on the roll, and that was only renamed or moved among the stages, is never called gone or arrived.
 
 ## Other rules
+- Two different folders are the same case just if they have exactly the same name.
+- A copied case adds one to the total, and widens the range of each stage that has one of its folders.
+- The arrows in the file of moves say which moves are forward.
+- On a desk that never settles, a range covers where each case was seen, even if cases move back.
+- A case that keeps being renamed doesn't "only move forward", so rule 2 doesn't cover it.
+- A case that's both renamed and copied during a survey is one case if the desk settles. Otherwise it may be counted under each name.
 - Files, symbolic links and folders whose names begin with a dot aren't cases.
 - A folder goes by the last name that it was seen with. The extra listing for shared names only corrects those, and the names that they turn out to have taken.
 - The extra listings of every stage, before a folder is taken to have left or to share a name, don't count toward `--sweeps`.
@@ -26,3 +29,8 @@
 - Forward moves that go in a circle are refused, and the circle is named.
 - A move to another disk is a copy and then a deletion, so it's reported as a copy while both folders exist.
 - Each sweep first waits 20 ms for the disk's clock to tick, or 2 seconds on a disk that keeps whole seconds.
+- A roll is saved with LF line ends, and each name's own bytes, even if they aren't UTF-8.
+- A roll is malformed if its header isn't exactly `case,stage,folder`, or a row hasn't three cells, has no case or no stage, or has a `folder` that isn't in the saved form. Blank lines and repeated rows change nothing.
+- A path to save to is judged by where it leads. If it's a link, the file that it leads to is replaced.
+- The roll is saved before the report is printed, so it stays saved if printing fails.
+- Only a folder can be a gone case. One that's known by name is found at any folder of that name, even a stage or a counted case.

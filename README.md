@@ -40,6 +40,11 @@ The file of moves has any number of lines like these. The earlier stage is alway
 5. If it hasn't settled after 6 sweeps (`--sweeps N`), the report says so, and counts every case that any sweep saw. A case that was seen in several stages widens the ranges of those, and of the stages listed between them. If folders seem to share a name, every stage is listed once more, in case one has just taken over the other's.
 6. A name that had several folders is searched for twice more. Each search goes through the stages twice, so that one move back can't hide a folder. Only folders that both searches find are reported, since those existed together.
 
+## Limits
+- **Shared names.** Folders are one case just if they have exactly the same name. So two applicants whose folders have one name count as one copied case, and a copy that was given another name, such as `ada (copy)`, is a case of its own.
+- **Renames.** Linux may leave a folder out of a listing during which it's renamed, so a case that's renamed during every sweep can be missed. One that's both renamed and copied, or moved to another disk, may be counted under each name. Both take a desk that doesn't settle, and the report warns of them.
+- **Ranges when cases move back.** If the desk doesn't settle, the ranges cover where each case was seen. Those sightings were at different times, so there may be no one moment at which all the ranges held.
+
 ## What's proved
 The proofs start from the moves as they were parsed, and from the disk's answers. They end at the rows that the report is made of.
 
