@@ -4,11 +4,12 @@ import ./desk { Desk }
 import ./duplicates
 import ./plan
 import ./report
+import ./roll
 import ./survey
 import ./workflow
 
-// A survey never changes the desk, or any other file.
-claim never uses files except [files.read]
+// Saving the roll is the only way in which any file is changed.
+claim never uses files except [files.read, io.save_with]
 
 // Counts case folders while people move them between stages.
 type Command =
@@ -17,9 +18,11 @@ type Command =
 
 data Count {
   sweeps: survey.Sweeps = 6,  // how many sweeps to allow for the desk to settle
+  save: cli.File? = none,     // write this survey's roll
 }
 
 Command is cli.Cli
+Count is cli.Cli { save as "--save ROLL" }
 
 // Exit codes
 const copies_found: u8 = 1
@@ -32,7 +35,7 @@ fn main() -> u8 {
 
 fn run(command: Command) -> u8 {
   match command {
-    :count(moves, top, options) => count(read_plan(moves.path()), top.path(), options.sweeps)
+    :count(moves, top, options) => count(read_plan(moves.path()), top.path(), options)
     :plan(moves) => {
       io.write_stdout(report.of_plan(read_plan(moves.path())))
       0
@@ -40,10 +43,10 @@ fn run(command: Command) -> u8 {
   }
 }
 
-fn count(stages: [plan.Stage], top: Path, max_sweeps: survey.Sweeps) -> u8 {
+fn count(stages: [plan.Stage], top: Path, options: Count) -> u8 {
   // Settled or not, the survey is searched for copies, and both are reported.
   claim if succeeds {
-    last survey.run(stages, max_sweeps) returned findings
+    last survey.run(stages, options.sweeps) returned findings
       and last duplicates.find(stages, searched) returned copied
       and identical(searched, findings.census)
       and io.printed() == report.of_survey(stages, findings) + report.of_duplicates(copied)
@@ -51,8 +54,12 @@ fn count(stages: [plan.Stage], top: Path, max_sweeps: survey.Sweeps) -> u8 {
   }
 
   with Desk = desk.open(top) {
-    findings = survey.run(stages, max_sweeps)
+    findings = survey.run(stages, options.sweeps)
     copied = duplicates.find(stages, findings.census)
+    if options.save is some(file) {
+      roll.save(file.path(), roll.of_census(stages, findings.census), top)
+    }
+
     io.write_stdout(report.of_survey(stages, findings) + report.of_duplicates(copied))
     if copied.is_empty() { 0 } else { copies_found }
   }

@@ -1,5 +1,9 @@
 // These tests run the real main on a simulated machine.
-import server/scenarios { CommandResult, run_command, start_command, wait, write_file }
+import file_details
+import io
+import server/scenarios {
+  CommandResult, main_host, read_file, run_command, start_command, wait, write_file,
+}
 
 fn with_tool(scene: fn()) {
   moves = "received -> screened <-> offered\n"
@@ -110,5 +114,71 @@ test "a desk that doesn't settle gets a warning, and its copies are still report
         ada: received, offered
 
       """
+  })
+}
+
+const header = "case,stage,folder\n"
+
+test "--save writes the roll, and nothing else" with scenarios {
+  with_tool(() => {
+    add_cases(["received/ada", "received/King, Bo", "screened/cy", "offered/di"])
+    names = io.list_names(".")
+    expect run_command("count moves desk --save desk.csv")
+      == CommandResult { stdout: "received  2\nscreened  1\noffered   1\nTotal     4\n" }
+    expect read_file("desk.csv")
+      == "{header}\"King, Bo\",received,\nada,received,\ncy,screened,\ndi,offered,\n"
+    expect io.list_names(".").filter(name => name != "desk.csv") == names
+  })
+}
+
+test "a roll isn't saved inside the desk, however the path gets there" with scenarios {
+  with_tool(() => {
+    add_cases(["received/ada", "screened/bo", "offered/cy"])
+    file_details.make_symlink("desk/received", "inbox")
+    file_details.make_symlink("desk/new.csv", "dangling")
+    file_details.make_symlink("desk", "alias")
+    path =
+      each("desk/received/ada/roll.csv", "desk", "inbox/ada/cv.txt", "inbox/../new", "dangling")
+    top = each("desk", "alias")
+    result = run_command("count moves {top} --save {path}")
+    expect result.exit_code == 2 and result.stdout == ""
+    expect result.stderr.contains("inside the desk")
+    expect io.list_names("desk") == ["offered", "received", "screened"]
+    expect io.list_names("desk/received/ada") == ["cv.txt"]
+    expect read_file("desk/received/ada/cv.txt") == ""
+  })
+}
+
+test "if the roll can't be saved, there's no report, and the old one is untouched" with scenarios {
+  with_tool(() => {
+    add_cases(["received/ada", "screened/bo", "offered/cy"])
+    expect run_command("count moves desk --save lost/roll.csv")
+      == refusal(`"lost/roll.csv": no such file or folder`)
+
+    write_file("roll.csv", header)
+    names = io.list_names(".")
+    main_host().edit_disk(disk => { disk.free_bytes = 5 })
+    expect run_command("count moves desk --save roll.csv")
+      == refusal(`"roll.csv": the disk is full`)
+    expect read_file("roll.csv") == header
+    expect io.list_names(".") == names
+  })
+}
+
+test "the roll is replaced whole or not at all" with scenarios {
+  with_tool(() => {
+    write_file("moves", "received")
+    add_cases(["received/ada"])
+    write_file("roll.csv", header)
+    scenarios.check_all_or_nothing("count moves desk --save roll.csv")
+  })
+}
+
+test "two surveys can save to one roll at the same time" with scenarios {
+  with_tool(() => {
+    write_file("moves", "received")
+    write_file("others", "screened")
+    add_cases(["received/ada", "screened/bo"])
+    scenarios.check_concurrent("count moves desk --save roll", "count others desk --save roll")
   })
 }

@@ -1,0 +1,67 @@
+// A roll says where a survey found each case. It's kept as CSV, such as
+//
+//     case,stage,folder
+//     ada,received,d2049-i131075-b1799400000123456789
+import csv
+import file_details
+import io
+import sockets
+import system
+import ./census { Census, Identity }
+import ./plan { Stage }
+
+// A folder, and one of the stages that it counts toward.
+pub data Row { name: Text, stage: Text, folder: Identity? }
+
+const header: List<Text> = ["case", "stage", "folder"]
+
+// Returns the rows by name, and then in the plan's order.
+pub fn of_census(stages: [Stage], census: Census) -> List<Row> {
+  var placed = List<(Size, Row)>()
+  for identity, seen in census.folders {
+    // Inodes get reused, so one alone may be another folder's by the next survey.
+    folder = if identity.born is none { none } else { some(identity) }
+    for at in seen.earliest..=seen.furthest {
+      placed.push((at, Row { name: seen.name, stage: stages[at].name, folder }))
+    }
+  }
+
+  placed.sort_by(((at, row)) => (system.raw_name_bytes(row.name), at))
+  placed.map(((_, row)) => row)
+}
+
+pub fn encode(rows: [Row]) -> List<u8> {
+  var writer = csv.Writer.for_programs(',', line_ending: :lf)
+  writer.write_row(header)
+  for row in rows {
+    writer.write_row([row.name, row.stage, folder_cell(row.folder)])
+  }
+
+  system.raw_name_bytes(writer.take_text())
+}
+
+// The letters stop a spreadsheet from taking it for a number or a date.
+fn folder_cell(folder: Identity?) -> Text {
+  some(Identity { device, inode, born: some(born) }) = folder else return ""
+  "d{device}-i{inode}-b{born}"
+}
+
+pub data InsideDesk { path: Text }
+
+pub InsideDesk is Shown {
+  fn text(self) -> LogLine {
+    "the roll can't be saved to {@path}, which is inside the desk"
+  }
+}
+
+pub fn save(path: Path, rows: [Row], top: Path) {
+  contents = encode(rows)
+
+  // A save follows a link to a file that doesn't exist yet, and `is_within` doesn't.
+  target = file_details.resolve_link(path)
+  if io.is_within(target, top) { fail InsideDesk { path: path.display() } }
+
+  // A signal would leave the temporary file behind. And `io.save` would write to a device in place,
+  // which `save_with` refuses.
+  sockets.ignore_signals([:int, :term, :hup], () => io.save_with(target, add => add(contents)))
+}

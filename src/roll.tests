@@ -1,0 +1,32 @@
+import ./busy_desk { stages_of }
+import ./census { Sighting }
+
+fn seen(name: Str, inode: Int, born: Int? = 9) -> Sighting {
+  Sighting { name, identity: Identity { device: 1, inode, born } }
+}
+
+fn saved(listings: [List<Sighting>]) -> List<u8> {
+  encode(of_census(stages_of("z -> y -> x"), Census.of(listings)))
+}
+
+test "there's a row for each folder and each stage that it counts toward" {
+  (moving, original, copied) = (seen("bo", 1), seen("ada", 2), seen("ada", 3))
+  expect saved([[moving, original], [moving, copied], [original, seen("Cy", 4, none)]])
+    == """
+      case,stage,folder
+      Cy,x,
+      ada,z,d1-i2-b9
+      ada,y,d1-i2-b9
+      ada,y,d1-i3-b9
+      ada,x,d1-i2-b9
+      bo,z,d1-i1-b9
+      bo,y,d1-i1-b9
+
+      """.bytes
+}
+
+test "a name that isn't UTF-8 is saved and sorted by its own bytes" {
+  odd = seen(system.decode_file_name([0x80]), 1, none)
+  expect saved([[seen("é", 2, none), odd]])
+    == concat(["case,stage,folder\n", [0x80], ",z,\né,z,\n"])
+}
