@@ -46,6 +46,59 @@ fn folder_cell(folder: Identity?) -> Text {
   "d{device}-i{inode}-b{born}"
 }
 
+pub table Mistake | message: LogLine {
+  header          | "the header has to be case,stage,folder"
+  not_csv         | "a quote or a line end is out of place"
+  cell_count      | "a row has to have three cells"
+  empty_cell      | "a row needs a case and a stage"
+  bad_folder      | "the folder has to be empty, or as it was saved"
+}
+
+pub data Malformed { line: Int, mistake: Mistake }
+
+pub Malformed is Shown {
+  fn text(self) -> LogLine { "line {@line} of the roll: {@mistake.message}" }
+}
+
+pub fn parse(contents: [u8]) -> List<Row> {
+  var text = system.decode_file_name(contents)
+
+  // A spreadsheet on a Mac may end its lines with CR alone.
+  if not text.has('\n') {
+    text = csv.repair(text, ',', csv.Leniency { allow_lone_cr: true })
+  }
+
+  parse_text(text) catch csv.ParseError(e) { fail Malformed { line: e.line, mistake: :not_csv } }
+}
+
+fn parse_text(text: Str) -> List<Row> {
+  var reader = csv.reader(text, ','), rows = List<Row>()
+  if not reader.next() or reader.row != header {
+    fail Malformed { line: reader.line, mistake: :header }
+  }
+
+  while reader.next() {
+    row = parse_row(reader.row) catch mistake { fail Malformed { line: reader.line, mistake } }
+    rows.push(row)
+  }
+
+  rows
+}
+
+fn parse_row(cells: [Text]) -> Row {
+  [name, stage, folder] = cells else fail Mistake.cell_count
+  if name.is_empty() or stage.is_empty() { fail Mistake.empty_cell }
+  if folder.is_empty() { return Row { name, stage, folder: none } }
+  identity = parse_folder(folder) else fail Mistake.bad_folder
+  Row { name, stage, folder: identity }
+}
+
+fn parse_folder(cell: Str) -> Identity? {
+  (device, rest) = (try cell.strip_prefix("d")).cut_text("-i")
+  (inode, born) = (try rest).cut_text("-b")
+  Identity { device: try device.to_int(), inode: try inode.to_int(), born: try born?.to_int() }
+}
+
 pub data InsideDesk { path: Text }
 
 pub InsideDesk is Shown {
