@@ -30,6 +30,15 @@ pub fn of_census(stages: [Stage], census: Census) -> List<Row> {
   placed.map(((_, row)) => row)
 }
 
+pub data Case { name: Text, rows: List<Row> }
+
+// Returns a case for each name, in byte order.
+pub fn cases(rows: [Row]) -> List<Case> {
+  var named = rows.group_by(row => row.name).map((name, group) => Case { name, rows: group })
+  named.sort_by(case => system.raw_name_bytes(case.name))
+  named
+}
+
 pub fn encode(rows: [Row]) -> List<u8> {
   var writer = csv.Writer.for_programs(',', line_ending: :lf)
   writer.write_row(header)
