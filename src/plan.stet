@@ -98,6 +98,6 @@ fn hiding_places(workflow: Workflow) -> List<u32> {
   onward.reachable(workflow.backward.map(move => move.to))
 }
 
-fn stage_graph(workflow: Workflow, edges: [(Int, Int)]) -> graph.Graph {
+pub fn stage_graph(workflow: Workflow, edges: [(Int, Int)]) -> graph.Graph {
   graph.Graph.from_edges(workflow.stages.size, edges) else panic("over 2^30 stages or moves")
 }
