@@ -1,12 +1,14 @@
 import cli
 import io
+import ./changes
 import ./desk { Desk }
 import ./duplicates
 import ./plan
 import ./report
 import ./roll
+import ./routes { Routes }
 import ./survey
-import ./workflow
+import ./workflow { Workflow }
 
 // Saving the roll is the only way in which any file is changed.
 claim never uses files except [files.read, io.save_with]
@@ -19,13 +21,14 @@ type Command =
 data Count {
   sweeps: survey.Sweeps = 6,  // how many sweeps to allow for the desk to settle
   save: cli.File? = none,     // write this survey's roll
+  since: cli.File? = none,    // say what has changed since this roll
 }
 
 Command is cli.Cli
-Count is cli.Cli { save as "--save ROLL" }
+Count is cli.Cli { save as "--save ROLL", since as "--since ROLL" }
 
 // Exit codes
-const copies_found: u8 = 1
+const attention_needed: u8 = 1
 const trouble: u8 = 2
 
 fn main() -> u8 {
@@ -35,34 +38,57 @@ fn main() -> u8 {
 
 fn run(command: Command) -> u8 {
   match command {
-    :count(moves, top, options) => count(read_plan(moves.path()), top.path(), options)
+    :count(moves, top, options) => count(read_moves(moves.path()), top.path(), options)
     :plan(moves) => {
-      io.write_stdout(report.of_plan(read_plan(moves.path())))
+      io.write_stdout(report.of_plan(plan.make(read_moves(moves.path()))))
       0
     }
   }
 }
 
-fn count(stages: [plan.Stage], top: Path, options: Count) -> u8 {
-  // Settled or not, the survey is searched for copies, and both are reported.
+fn count(moves: Workflow, top: Path, options: Count) -> u8 {
+  // Settled or not, the survey is searched for copies, and both are reported, before any changes.
   claim if succeeds {
-    last survey.run(stages, options.sweeps) returned findings
+    last plan.make(moves) returned stages
+      and last survey.run(stages, options.sweeps) returned findings
       and last duplicates.find(stages, searched) returned copied
       and identical(searched, findings.census)
-      and io.printed() == report.of_survey(stages, findings) + report.of_duplicates(copied)
-      and result == if copied.is_empty() { 0 } else { 1 }
+      and if options.since is none {
+        io.printed() == report.of_survey(stages, findings) + report.of_duplicates(copied)
+          and result == if copied.is_empty() { 0 } else { 1 }
+      } else {
+        last changes.compare returned comparison
+          and io.printed()
+            == report.of_survey(stages, findings)
+              + report.of_duplicates(copied)
+              + report.of_comparison(comparison)
+          and result == if copied.is_empty() and not comparison.needs_attention() { 0 } else { 1 }
+      }
   }
 
+  stages = plan.make(moves)
+  old_rows = options.since.map(file => roll.parse(io.read(file.path())))
   with Desk = desk.open(top) {
     findings = survey.run(stages, options.sweeps)
     copied = duplicates.find(stages, findings.census)
+    var text = report.of_survey(stages, findings) + report.of_duplicates(copied)
+    var needs_attention = not copied.is_empty()
+
+    if old_rows is some(rows) {
+      comparison =
+        changes.compare(rows, roll.of_census(stages, findings.census), Routes(moves, stages))
+      text.add(report.of_comparison(comparison))
+      if comparison.needs_attention() { needs_attention = true }
+    }
+
+    // This comes before the report, since there's none if the roll can't be saved.
     if options.save is some(file) {
       roll.save(file.path(), roll.of_census(stages, findings.census), top)
     }
 
-    io.write_stdout(report.of_survey(stages, findings) + report.of_duplicates(copied))
-    if copied.is_empty() { 0 } else { copies_found }
+    io.write_stdout(text)
+    if needs_attention { attention_needed } else { 0 }
   }
 }
 
-fn read_plan(moves: Path) -> List<plan.Stage> { plan.make(workflow.parse(io.read_text(moves))) }
+fn read_moves(path: Path) -> Workflow { workflow.parse(io.read_text(path)) }

@@ -2,6 +2,7 @@
 import printf
 import unicode
 import ./census { Census, Count }
+import ./changes { Comparison, Event }
 import ./duplicates { Duplicate }
 import ./plan { Stage }
 import ./survey { Survey }
@@ -72,3 +73,32 @@ pub fn of_duplicates(duplicates: [Duplicate]) -> Text {
 
   text
 }
+
+pub fn of_comparison(comparison: Comparison) -> Text {
+  Comparison { before, arrived, gone, now, .. } = comparison
+  var text = "\nSince the roll: {before} before, {arrived} arrived, {gone} gone, {now} now\n"
+  for change in comparison.changes {
+    text.add(printf.replace_control_chars("  {change.name}: {event_text(change.event)}") + "\n")
+  }
+
+  text
+}
+
+fn event_text(event: Event) -> Text {
+  var phrases = List<Text>()
+  match event {
+    :gone(from) => phrases.push("gone from {either(from)}")
+    :arrived(stages) => phrases.push("arrived in {either(stages)}")
+    :paired(renamed_from, move) => {
+      if renamed_from is some(name) { phrases.push("renamed from {name}") }
+      if move is some(made) {
+        phrases.push("moved from {either(made.from)} to {either(made.to)}")
+        if not made.is_allowed { phrases.push("which isn't allowed") }
+      }
+    }
+  }
+
+  phrases.join(", ")
+}
+
+fn either(stages: [Text]) -> Text { stages.join(" or ") }
