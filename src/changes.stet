@@ -1,28 +1,38 @@
 // Works out what has happened to each case since a roll was saved.
+import io
 import system
 import ./pairing
 import ./roll { Case, Row }
 import ./routes { Routes }
+import ./strays { Stray }
 
 pub data Comparison { before: Size, arrived: Size, gone: Size, now: Size, changes: List<Change> }
 
 pub data Change { name: Text, event: Event }
 
 pub type Event =
-  | gone(from: List<Text>)
+  | gone(from: List<Text>, found: Stray?)
   | arrived(stages: List<Text>)
   | paired(renamed_from: Text?, move: Move?)
 
 pub data Move { from: List<Text>, to: List<Text>, is_allowed: Bool }
 
-// The changes are in byte order of name, with gone first on a tie.
-pub fn compare(old_rows: [Row], new_rows: [Row], take routes: Routes) -> Comparison {
+// The changes are in byte order of name, with gone first on a tie. `locate` says where each of the
+// gone cases is.
+pub fn compare(
+  old_rows: [Row],
+  new_rows: [Row],
+  take routes: Routes,
+  locate: fn([Case]) -> List<Stray?> fails io.Error,
+) -> Comparison {
   (before, now) = (roll.cases(old_rows), roll.cases(new_rows))
   paired = pairing.make(before, now)
 
   var changes = List<Change>()
-  for at in paired.gone {
-    changes.push(Change { name: before[at].name, event: :gone(stages_of(before[at], routes)) })
+  gone = paired.gone.map(at => before[at])
+  found = locate(gone)
+  for at, case in gone {
+    changes.push(Change { name: case.name, event: :gone(stages_of(case, routes), found[at]) })
   }
 
   for at in paired.arrived {
@@ -35,7 +45,7 @@ pub fn compare(old_rows: [Row], new_rows: [Row], take routes: Routes) -> Compari
     }
   }
 
-  changes.sort_by(change => (system.raw_name_bytes(change.name), change.event is not :gone(_)))
+  changes.sort_by(change => (system.raw_name_bytes(change.name), change.event is not :gone(_, _)))
   Comparison {
     before: before.size,
     arrived: paired.arrived.size,
@@ -63,7 +73,8 @@ fn move_between(from: [Text], to: [Text], edit routes: Routes) -> Move? {
 
 pub fn Comparison.needs_attention(self) -> Bool {
   @changes.any(change => match change.event {
-    :gone(_) | :arrived(_) => false
+    :gone(_, found) => found is some(stray) and stray.is_inside_a_case
+    :arrived(_) => false
     :paired(_, move) => move is some(made) and not made.is_allowed
   })
 }

@@ -1,8 +1,8 @@
 // The one way that a survey looks at the desk, and its provider for a real folder.
 import file_details
 import io
-import system { FileTime }
-import unix { FileInfo }
+import system { FileTime, OpenFile }
+import unix { FileInfo, Metadata }
 import ./census { Identity, Sighting }
 
 pub port Desk {
@@ -87,10 +87,14 @@ fn read_identity(stage: io.Folder, name: Str) -> Identity? {
   }
 
   metadata = file_details.metadata_of(folder)
-  born = match FileInfo.id_of(folder.handle) {
+  identity_of(folder.handle, metadata) catch reason { fail stage.error(name, reason) }
+}
+
+pub fn identity_of(folder: OpenFile, metadata: Metadata) -> Identity {
+  born = match FileInfo.id_of(folder) {
     :ok(id) => id.created
     :unsupported => none
-    :failed(reason) => fail stage.error(name, reason)
+    :failed(reason) => fail reason
   }
 
   Identity { device: metadata.device, inode: metadata.inode, born }

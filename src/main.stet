@@ -7,6 +7,7 @@ import ./plan
 import ./report
 import ./roll
 import ./routes { Routes }
+import ./strays
 import ./survey
 import ./workflow { Workflow }
 
@@ -75,8 +76,13 @@ fn count(moves: Workflow, top: Path, options: Count) -> u8 {
     var needs_attention = not copied.is_empty()
 
     if old_rows is some(rows) {
-      comparison =
-        changes.compare(rows, roll.of_census(stages, findings.census), Routes(moves, stages))
+      new_rows = roll.of_census(stages, findings.census)
+      comparison = changes.compare(
+        rows,
+        new_rows,
+        Routes(moves, stages),
+        gone => strays.find(top, stages, gone),
+      )
       text.add(report.of_comparison(comparison))
       if comparison.needs_attention() { needs_attention = true }
     }

@@ -309,3 +309,41 @@ test "an unsettled survey is compared and saved, under its warning" with scenari
       == "{header}ada,received,\nada,screened,\nada,offered,\nbo,screened,\nbo,offered,\ncy,offered,\n"
   })
 }
+
+test "a gone case is looked for throughout the desk" with scenarios {
+  with_tool(() => {
+    add_cases(["archive/2026/ada", "received/cy", "received/cy/bo", ".Trash/gus"])
+    add_cases(["screened/ed", "offered/flo"])
+    rows = "ada,offered,\nbo,screened,\ncy,received,\ndi,received,\n"
+      + "ed,screened,\nflo,offered,\ngus,received,\n"
+    expected = """
+      Since the roll: 7 before, 0 arrived, 4 gone, 3 now
+        ada: gone from offered, found at archive/2026/ada
+        bo: gone from screened, found at received/cy/bo
+        di: gone from received
+        gus: gone from received, found at .Trash/gus
+
+      """
+    expect since(rows) == (1, expected)
+  })
+}
+
+test "a case whose stage is no longer named is gone, and is found there" with scenarios {
+  with_tool(() => {
+    add_cases(["received/ada", "received/King, Bo", "received/ed", "screened/cy", "offered/cy"])
+    add_cases(["offered/di"])
+    expect run_command("count moves desk --save roll.csv").exit_code == 1
+
+    write_file("fewer", "received -> screened\n")
+    stdout = """
+      received  3
+      screened  1
+      Total     4
+
+      Since the roll: 5 before, 0 arrived, 1 gone, 4 now
+        di: gone from offered, found at offered/di
+
+      """
+    expect run_command("count fewer desk --since roll.csv") == CommandResult { stdout }
+  })
+}

@@ -87,7 +87,10 @@ pub fn of_comparison(comparison: Comparison) -> Text {
 fn event_text(event: Event) -> Text {
   var phrases = List<Text>()
   match event {
-    :gone(from) => phrases.push("gone from {either(from)}")
+    :gone(from, found) => {
+      phrases.push("gone from {either(from)}")
+      if found is some(stray) { phrases.push("found at {stray.path}") }
+    }
     :arrived(stages) => phrases.push("arrived in {either(stages)}")
     :paired(renamed_from, move) => {
       if renamed_from is some(name) { phrases.push("renamed from {name}") }

@@ -1,0 +1,65 @@
+import system { FakeDisk }
+import unix { FileIdentity, FileInfo }
+import ./busy_desk { stages_of }
+import ./roll { Row }
+
+with Fs, Disk, FileInfo, FileControl = FakeDisk.new()
+
+fn add_folders(paths: [Str]) {
+  top = io.Folder.open_or_create("desk")
+  for path in paths { top.make_folders(path) }
+}
+
+fn find_bo(folder: Identity? = none) -> Stray? {
+  gone = roll.cases([Row { name: "bo", stage: "received", folder }])
+  find("desk", stages_of("received"), gone)[0]
+}
+
+test "the first path in byte order is shown, however deep it is" {
+  add_folders(["bo", "a/bo", "a b/c/d/bo", "a-b/bo"])
+  expect find_bo()?.path == "a b/c/d/bo"
+}
+
+test "a stray is only inside a case if that's a case in a stage" {
+  (path, is_inside_a_case) = each(
+    ("received/cy/bo", true),
+    ("received/cy/.old/papers/bo", true),
+    ("received/bo", false),
+    ("received/.Trash/bo", false),
+    ("archive/cy/bo", false),
+    ("archive/received/cy/bo", false),
+  )
+
+  add_folders([path])
+  expect find_bo() == Stray { path, is_inside_a_case }
+}
+
+test "files, links and what can't be read are passed over" {
+  add_folders(["file", "link", "locked/bo"])
+  io.make_folders("outside/bo")
+  io.save("desk/file/bo", "")
+  file_details.make_symlink("../../outside", "desk/link/bo")
+  file_details.chmod("desk/locked", each(0, 0o100))
+  expect find_bo() is none
+
+  add_folders(["open/bo"])
+  expect find_bo()?.path == "open/bo"
+}
+
+test "a locked folder is still found by its name" {
+  add_folders(["archive/bo"])
+  file_details.chmod("desk/archive/bo", 0)
+  expect find_bo()?.path == "archive/bo"
+}
+
+test "a case with an identity is known by that alone" {
+  add_folders(["a/bo", "z/renamed"])
+  stat = file_details.metadata_of(io.Folder.open_to_read("desk/z/renamed"))
+  identity = Identity { device: stat.device, inode: stat.inode, born: 100 }
+  FileInfo.id_of.answer_next(:ok(FileIdentity { mount: 1, created: 100 }))
+  expect find_bo(identity)?.path == "z/renamed"
+
+  // This is a new folder, which was given bo's inode.
+  FileInfo.id_of.answer_next(:ok(FileIdentity { mount: 1, created: 200 }))
+  expect find_bo(identity) is none
+}
