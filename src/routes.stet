@@ -39,6 +39,8 @@ pub fn Routes.allows(edit self, from: [Text], to: [Text]) -> Bool {
   ends = to.filter_map(name => @nodes.get(name))
   for name in from {
     start = @nodes.get(name) else return true
+
+    // allow(slow-guard): it runs over one node.
     reached = @reached.get_or_insert_by(start, () => @moves.reached([start]))
     if ends.any(end => reached[end]) { return true }
   }

@@ -3,6 +3,7 @@ import file_details
 import file_trees { WalkEntry }
 import io
 import system
+import unix { Metadata }
 import ./census { Identity }
 import ./desk
 import ./plan { Stage }
@@ -43,29 +44,39 @@ fn first_paths(top: Path, sought: Set<Clue>) -> Map<Clue, List<u8>> {
     if clue is :folder(identity) { inodes.add(identity.inode) }
   }
 
-  file_trees.walk_in(io.Folder.open_to_read(top), entry => {
+  top_folder = io.Folder.open_to_read(top)
+  top_metadata = file_details.metadata_of(top_folder)
+  file_trees.walk_in(top_folder, entry => {
     if entry.event is not :found(:folder) { return :skip }
-    for clue in clues_from(entry, inodes) {
+    metadata = file_trees.metadata_of(entry) else return :skip
+
+    // It takes several system calls to read a birth time. What can't be read is skipped.
+    var clues: List<Clue> = [:name(system.decode_file_name(entry.name))]
+    if inodes.has(metadata.inode) and (identify(entry) catch _ { none }) is some(identity) {
+      clues.push(:folder(identity))
+    }
+
+    for clue in clues {
       if not sought.has(clue) { continue }
       edit first = paths.get_or_insert(clue, entry.relative_path)
       if entry.relative_path < first { first = entry.relative_path }
     }
 
-    :enter
+    if may_have_subfolders(metadata, top_metadata) { :enter } else { :skip }
   })
 
   paths
 }
 
-// Only a folder with one of these inodes is opened for its birth time, to save time.
-fn clues_from(entry: WalkEntry, inodes: Set<Int>) -> List<Clue> {
-  name = Clue.name(system.decode_file_name(entry.name))
-  identity = identify(entry, inodes) catch _ { none }  // What can't be read is skipped.
-  if identity is some(folder) { [name, :folder(folder)] } else { [name] }
-}
-
-fn identify(entry: WalkEntry, inodes: Set<Int>) -> Identity? {
-  if not inodes.has(try file_trees.metadata_of(entry)?.inode) { return none }
+fn identify(entry: WalkEntry) -> Identity? {
   folder = try file_trees.open_entry(entry)
   desk.identity_of(folder.handle, file_details.metadata_of(folder))
+}
+
+// Listing every case's papers would take most of the search's time. On many disks a folder has two
+// links, and one more for each subfolder. Others always report one or two, which shows at the top
+// of the desk, since that has the stages in it.
+fn may_have_subfolders(folder: Metadata, top: Metadata) -> Bool {
+  counts_subfolders = folder.device == top.device and top.links > 2
+  not counts_subfolders or folder.links != 2
 }

@@ -63,3 +63,13 @@ test "a case with an identity is known by that alone" {
   FileInfo.id_of.answer_next(:ok(FileIdentity { mount: 1, created: 200 }))
   expect find_bo(identity) is none
 }
+
+test "a folder is only left unlisted on a disk that's been seen to count subfolders" {
+  add_folders(["received"])
+  top = Metadata { ..file_details.metadata_of(io.Folder.open_to_read("desk")), links: 3 }
+  leaf = Metadata { ..top, links: 2 }
+  expect not may_have_subfolders(leaf, top)
+  expect may_have_subfolders(Metadata { ..leaf, links: each(1, 3) }, top)
+  expect may_have_subfolders(Metadata { ..leaf, device: top.device + 1 }, top)
+  expect may_have_subfolders(leaf, Metadata { ..top, links: each(1, 2) })
+}
