@@ -76,7 +76,7 @@ fn count(moves: Workflow, top: Path, options: Count) -> u8 {
     var needs_attention = not copied.is_empty()
 
     if old_rows is some(rows) {
-      new_rows = roll.of_census(stages, findings.census)
+      new_rows = roll_of(stages, findings, top)
       comparison = changes.compare(
         rows,
         new_rows,
@@ -88,13 +88,16 @@ fn count(moves: Workflow, top: Path, options: Count) -> u8 {
     }
 
     // This comes before the report, since there's none if the roll can't be saved.
-    if options.save is some(file) {
-      roll.save(file.path(), roll.of_census(stages, findings.census), top)
-    }
+    if options.save is some(file) { roll.save(file.path(), roll_of(stages, findings, top), top) }
 
     io.write_stdout(text)
     if needs_attention { attention_needed } else { 0 }
   }
+}
+
+fn roll_of(stages: [plan.Stage], findings: survey.Survey, top: Path) -> List<roll.Row> {
+  stat = io.stat(top) else fail io.error(top, :missing)
+  roll.of_census(stages, findings.census, stat.device)
 }
 
 fn read_moves(path: Path) -> Workflow { workflow.parse(io.read_text(path)) }

@@ -1,7 +1,7 @@
 // A roll says where a survey found each case. It's kept as CSV, such as
 //
 //     case,stage,folder
-//     ada,received,d2049-i131075-b1799400000123456789
+//     ada,received,d0-i131075-b1799400000123456789
 import csv
 import file_details
 import io
@@ -15,12 +15,18 @@ pub data Row { name: Text, stage: Text, folder: Identity? }
 
 const header: List<Text> = ["case", "stage", "folder"]
 
+// What a folder is known by from one survey to the next. An inode alone may be another folder's by
+// then. And a disk may get another number each time it's mounted, so the desk's own is always 0.
+pub fn lasting_identity(identity: Identity, desk_device: Int) -> Identity? {
+  if identity.born is none { return none }
+  if identity.device == desk_device { Identity { ..identity, device: 0 } } else { identity }
+}
+
 // Returns the rows by name, and then in the plan's order.
-pub fn of_census(stages: [Stage], census: Census) -> List<Row> {
+pub fn of_census(stages: [Stage], census: Census, desk_device: Int) -> List<Row> {
   var placed = List<(Size, Row)>()
   for identity, seen in census.folders {
-    // Inodes get reused, so one alone may be another folder's by the next survey.
-    folder = if identity.born is none { none } else { some(identity) }
+    folder = lasting_identity(identity, desk_device)
     for at in seen.earliest..=seen.furthest {
       placed.push((at, Row { name: seen.name, stage: stages[at].name, folder }))
     }

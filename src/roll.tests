@@ -5,8 +5,8 @@ fn seen(name: Str, inode: Int, born: Int? = 9) -> Sighting {
   Sighting { name, identity: Identity { device: 1, inode, born } }
 }
 
-fn saved(listings: [List<Sighting>]) -> List<u8> {
-  encode(of_census(stages_of("z -> y -> x"), Census.of(listings)))
+fn saved(listings: [List<Sighting>], desk_device: Int = 7) -> List<u8> {
+  encode(of_census(stages_of("z -> y -> x"), Census.of(listings), desk_device))
 }
 
 test "there's a row for each folder and each stage that it counts toward" {
@@ -23,6 +23,12 @@ test "there's a row for each folder and each stage that it counts toward" {
       bo,y,d1-i1-b9
 
       """.bytes
+}
+
+test "a roll is the same if the desk's disk is mounted under another number" {
+  device = each(41, 42)
+  ada = Sighting { name: "ada", identity: Identity { device, inode: 2, born: 9 } }
+  expect saved([[ada]], device) == "case,stage,folder\nada,z,d0-i2-b9\n".bytes
 }
 
 test "a name that isn't UTF-8 is saved and sorted by its own bytes" {

@@ -52,8 +52,9 @@ fn first_paths(top: Path, sought: Set<Clue>) -> Map<Clue, List<u8>> {
 
     // It takes several system calls to read a birth time. What can't be read is skipped.
     var clues: List<Clue> = [:name(system.decode_file_name(entry.name))]
-    if inodes.has(metadata.inode) and (identify(entry) catch _ { none }) is some(identity) {
-      clues.push(:folder(identity))
+    if inodes.has(metadata.inode) {
+      folder = identify(entry, top_metadata.device) catch _ { none }
+      if folder is some(identity) { clues.push(:folder(identity)) }
     }
 
     for clue in clues {
@@ -68,9 +69,10 @@ fn first_paths(top: Path, sought: Set<Clue>) -> Map<Clue, List<u8>> {
   paths
 }
 
-fn identify(entry: WalkEntry) -> Identity? {
+fn identify(entry: WalkEntry, desk_device: Int) -> Identity? {
   folder = try file_trees.open_entry(entry)
-  desk.identity_of(folder.handle, file_details.metadata_of(folder))
+  identity = desk.identity_of(folder.handle, file_details.metadata_of(folder))
+  roll.lasting_identity(identity, desk_device)
 }
 
 // Listing every case's papers would take most of the search's time. On many disks a folder has two

@@ -55,7 +55,7 @@ test "a locked folder is still found by its name" {
 test "a case with an identity is known by that alone" {
   add_folders(["a/bo", "z/renamed"])
   stat = file_details.metadata_of(io.Folder.open_to_read("desk/z/renamed"))
-  identity = Identity { device: stat.device, inode: stat.inode, born: 100 }
+  identity = Identity { device: 0, inode: stat.inode, born: 100 }
   FileInfo.id_of.answer_next(:ok(FileIdentity { mount: 1, created: 100 }))
   expect find_bo(identity)?.path == "z/renamed"
 
