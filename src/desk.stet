@@ -1,5 +1,6 @@
 // The one way that a survey looks at the desk, and its provider for a real folder.
 import file_details
+import file_trees
 import io
 import system { FileTime, OpenFile }
 import unix { FileInfo, Metadata }
@@ -105,4 +106,35 @@ fn identify_unopened(stage: io.Folder, name: Str) -> Identity? {
   stat = try stage.stat(name)
   if stat.kind is not :folder { return none }
   Identity { device: stat.device, inode: stat.inode, born: none }
+}
+
+// Whether a file at `path` would be inside the desk. Its last name mustn't be a link.
+pub fn holds(top: Path, path: Path) -> Bool {
+  io.is_within(path, top) or holds_by_another_mount(io.Folder.open_to_read(top), path)
+}
+
+// A folder that's mounted in a second place has a path there that says nothing of the desk.
+fn holds_by_another_mount(top: io.Folder, path: Path) -> Bool {
+  parent = match FileInfo.open_parent(path, :read) {
+    :ok(handle) => handle
+    :failed(reason) => fail io.error(path, reason)
+  }
+
+  (sought, own) = (file_details.metadata_of(parent), file_details.metadata_of(top))
+  if sought.device != own.device or mount_of(parent) == mount_of(top.handle) { return false }
+
+  var is_found = sought.inode == own.inode
+  file_trees.walk_in(top, entry => {
+    if entry.event is :found(:folder) and file_trees.metadata_of(entry) is some(folder) {
+      if folder.device == sought.device and folder.inode == sought.inode { is_found = true }
+    }
+
+    if is_found { :stop } else { :enter }
+  })
+
+  is_found
+}
+
+fn mount_of(folder: OpenFile) -> Int? {
+  if FileInfo.id_of(folder) is :ok(id) { id.mount } else { none }
 }

@@ -180,3 +180,16 @@ test "whatever is done to a folder, it keeps the identity that it was first seen
     }
   }
 }
+
+test "a folder of the desk is known for one when it's reached through another mount" {
+  desk = small_desk()
+  io.make_folders("rolls")
+  (folder, is_inside) = each(("desk", true), ("desk/a/ada", true), ("rolls", false))
+  here: Path = "."
+  path = here.inside("{folder}/roll.csv") else panic("it's a plain path")
+  for mount in [1, 2] {
+    FileInfo.id_of.answer_next(:ok(FileIdentity { mount, created: none }))
+  }
+
+  expect holds_by_another_mount(desk.top, path) == is_inside
+}

@@ -8,6 +8,7 @@ import io
 import sockets
 import system
 import ./census { Census, Identity }
+import ./desk
 import ./plan { Stage }
 
 // A folder, and one of the stages that it counts toward.
@@ -125,9 +126,9 @@ pub InsideDesk is Shown {
 pub fn save(path: Path, rows: [Row], top: Path) {
   contents = encode(rows)
 
-  // A save follows a link to a file that doesn't exist yet, and `is_within` doesn't.
+  // A save follows a link, even to a file that doesn't exist yet.
   target = file_details.resolve_link(path)
-  if io.is_within(target, top) { fail InsideDesk { path: path.display() } }
+  if desk.holds(top, target) { fail InsideDesk { path: path.display() } }
 
   // A signal would leave the temporary file behind. And `io.save` would write to a device in place,
   // which `save_with` refuses.
