@@ -25,6 +25,16 @@ pub fn compare(
   take routes: Routes,
   locate: fn([Case]) -> List<Stray?> fails io.Error,
 ) -> Comparison {
+  // The books balance, and each name on a roll counts once.
+  claim if succeeds { result.before + result.arrived - result.gone == result.now }
+  claim every names: List<Text> {
+    if succeeds and roll.is_roll_call(old_rows, names) { result.before == names.size }
+  }
+
+  claim every names: List<Text> {
+    if succeeds and roll.is_roll_call(new_rows, names) { result.now == names.size }
+  }
+
   (before, now) = (roll.cases(old_rows), roll.cases(new_rows))
   paired = pairing.make(before, now)
 

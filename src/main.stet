@@ -13,6 +13,7 @@ import ./workflow { Workflow }
 
 // Saving the roll is the only way in which any file is changed.
 claim never uses files except [files.read, io.save_with]
+claim before io.save_with(path, _, _) { last desk.holds(_, path) returned false }
 
 // Counts case folders while people move them between stages.
 type Command =
@@ -67,6 +68,25 @@ fn count(moves: Workflow, top: Path, options: Count) -> u8 {
       }
   }
 
+  // The comparison's "now" is the Total.
+  claim every names: List<Text> {
+    if succeeds and options.since is not none {
+      last survey.run returned findings
+        and last changes.compare returned comparison
+        and if findings.census.is_roll_call(names) { comparison.now == names.size }
+    }
+  }
+
+  // A roll is only saved on request, outside this desk, and once the old one has been read.
+  claim before io.save_with(path, _, _) {
+    options.save is not none
+      and last desk.holds(top, path) returned false
+      and (options.since is none or roll.parse returned _)
+  }
+
+  // There's no report unless the roll has been saved.
+  claim before io.write_stdout(_) { options.save is none or io.save_with returned _ }
+
   stages = plan.make(moves)
   old_rows = options.since.map(file => roll.parse(io.read(file.path())))
   with Desk = desk.open(top) {
@@ -96,6 +116,10 @@ fn count(moves: Workflow, top: Path, options: Count) -> u8 {
 }
 
 fn roll_of(stages: [plan.Stage], findings: survey.Survey, top: Path) -> List<roll.Row> {
+  claim every names: List<Text> {
+    if succeeds and findings.census.is_roll_call(names) { roll.is_roll_call(result, names) }
+  }
+
   stat = io.stat(top) else fail io.error(top, :missing)
   roll.of_census(stages, findings.census, stat.device)
 }
