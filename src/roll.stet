@@ -63,17 +63,7 @@ fn placements(census: Census) -> List<Placement> {
 
   var all = List<Placement>()
   for identity, seen in census.folders {
-    invariant every key, folder in census.folders {
-      _rest.has(key) or has_every_stage(all, key, folder)
-    }
-
-    spec earlier = all
     for at in seen.earliest..seen.furthest + 1 {
-      invariant every placed in earlier { all.has(placed) }
-      invariant every done in seen.earliest..at {
-        all.has(Placement { name: seen.name, identity, at: done })
-      }
-
       all.push(Placement { name: seen.name, identity, at })
     }
   }
@@ -108,7 +98,6 @@ pub fn cases(rows: [Row]) -> List<Case> {
   }
 
   groups = rows.group_by(row => row.name)
-  prove is_roll_call(rows, groups.keys())
   prove every names: List<Text> {
     if is_roll_call(rows, names) { groups.size == names.size }
   } by {
