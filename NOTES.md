@@ -2,6 +2,7 @@
 
 ## Open questions
 - **Is the folder of a case that has left "another case's folder"?** Say that cy and bo are both gone, and are found at `archive/cy` and `archive/cy/bo`. Here it isn't, since a case is a folder in a stage. Both paths are shown, but they don't make the exit code 1.
+- **Is a case that's renamed, and that the later survey may not open, "only renamed"?** Here it isn't, so it's gone and arrived. Its birth time isn't read, and by its inode alone it could be a new case in a deleted one's place.
 
 ## Rules that must always hold
 1. Each case adds exactly one to the total, however often it's seen, however many copies it has, and whoever may open it.

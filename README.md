@@ -32,6 +32,25 @@ The file of moves has any number of lines like these. The earlier stage is alway
 | `on hold` | a stage with no moves |
 | `# …` | a comment |
 
+## What changed since
+`--save ROLL` also writes the survey's roll, and `--since ROLL` compares the survey with one. They may name the same file. To go on from above:
+
+    rmdir desk/offered/cy
+    headcount count moves desk --save roll.csv
+    mv desk/received/ada 'desk/offered/ada king'
+    mv desk/received/bo desk/screened/cy/
+    headcount count moves desk --since roll.csv --save roll.csv
+
+The usual report is followed by:
+
+    Since the roll: 3 before, 0 arrived, 1 gone, 2 now
+      ada king: renamed from ada, moved from received to offered
+      bo: gone from received, found at screened/cy/bo
+
+Old and new cases are paired by folder and name, then by folder, and then by name. A gone case is looked for throughout the desk. The exit code is also 1 if one is found inside another case's folder, or if a case made a move that no chain of moves allows.
+
+A roll is CSV with the header `case,stage,folder`, and a row for each folder and each stage that it counts toward. If you type one by hand, leave `folder` empty. It can't be saved inside the desk. If it's missing, malformed or can't be saved, the exit code is 2, and there's no report.
+
 ## How it counts
 1. A *sweep* lists the stages in an order in which every forward move leads to a later one. A case can run ahead of it, but can't get behind it without moving back.
 2. A folder is known by its device, inode and birth time, so it's the same one wherever it turns up. Folders that have the same name are one case.
@@ -44,6 +63,9 @@ The file of moves has any number of lines like these. The earlier stage is alway
 - **Shared names.** Folders are one case just if they have exactly the same name. So two applicants whose folders have one name count as one copied case, and a copy that was given another name, such as `ada (copy)`, is a case of its own.
 - **Renames.** Linux may leave a folder out of a listing during which it's renamed, so a case that's renamed during every sweep can be missed. One that's both renamed and copied, or moved to another disk, may be counted under each name. Both take a desk that doesn't settle, and the report warns of them.
 - **Ranges when cases move back.** If the desk doesn't settle, the ranges cover where each case was seen. Those sightings were at different times, so there may be no one moment at which all the ranges held.
+- **Cases without an identity on the roll** are only known by name, so one that's renamed is gone and arrived. That's so in a typed roll, on a disk without birth times, and for a folder that either survey wasn't allowed to open. A stage on another disk than the desk's also loses its identities if that disk's device number changes.
+- **The search for gone cases** doesn't list a folder whose link count says that it has no subfolders, if the desk's disk keeps such counts. One that gets them wrong, as a union of disks may, can hide a "found at".
+- **Saving.** A `kill -9` or a power cut can leave a hidden temporary file beside the roll, which the next save removes. If the disk fails at the very last sync, the exit code is 2 with the new roll in place. Names are saved as they are, so a spreadsheet may take one that begins with `=` for a formula.
 
 ## What's proved
 The proofs start from the moves as they were parsed, and from the disk's answers. They end at the rows that the report is made of.
@@ -57,7 +79,10 @@ The proofs start from the moves as they were parsed, and from the disk's answers
 - **Copies are looked for whether or not the desk settled.** Every name that has two folders in the survey is searched for in every stage. If both searches find the same two different folders, it's among the copies to report, and the exit code is 1.
 - **Stages that could hide a case are listed again.** Those are the ones that a backward move leads to, and all that forward moves lead to from there.
 - **The warning is printed** just when the desk didn't settle.
-- **The program only reads files.**
+- **The roll's rows** have each of the survey's folders in each stage that it counts toward, and nothing else.
+- **The books balance.** Before + arrived − gone = now. "Before" is the number of names among the old roll's rows, and "now" is the Total. Each old case is paired once or gone, and each new one is paired once or arrived.
+- **A case that keeps its folder is never gone or arrived.** An old and a new case that share a folder with each other, and none with any other case, are paired, whatever their names and stages. Cases that share neither a folder nor a name never are.
+- **The only change to any file is a save.** That only happens with `--save`, after any old roll has been read, and to a path that has passed the check for being inside the desk. There's no report unless it succeeded. The check itself is only tested.
 
 ## What's only tested
 - That a settled survey is exact for one moment. This relies on the stages' change times, and on the wait for the disk's clock. It's proved that the wait comes before the listings, and that the time worked out for each stage is longer than a tick. The sleep itself is tested.
@@ -67,8 +92,11 @@ The proofs start from the moves as they were parsed, and from the disk's answers
 - That a folder keeps its identity when it's moved, renamed, locked or unlocked.
 - That ranges are no wider than step 5 says.
 - That the searches find a copy that moves forward, or back once, and that the folders which they report existed together. Where there's no birth time, that assumes that their inodes aren't reused between the searches.
+- That a path into the desk is refused, by way of links, `..` or a second mount. The mount is only imitated on the fake disk, and is only looked for on the desk's own disk.
+- That the roll is replaced whole or not at all, and that names and identities survive saving and reading.
+- Grouping a roll's rows into cases, the order in which they're paired, which moves are allowed, finding gone cases, and the lines and the exit code that report all that.
 - Reading the moves; reading listings, identities, birth times and change times from the disk; and the report's layout, including the text of its list of copies.
 
-Generated tests compare surveys with the full history of a fake desk. They draw its moves, with branches and moves back, what staff do, its clock's tick, and whether a listing catches folders that pass through. test/motion.py races the built program against processes that move and copy real folders. test/reused_inode.py checks birth times on a real disk, and is skipped if that keeps none or doesn't reuse inodes.
+Generated tests compare surveys with the full history of a fake desk. They draw its moves, with branches and moves back, what staff do, its clock's tick, and whether a listing catches folders that pass through. test/motion.py races the built program against processes that move and copy real folders. test/reused_inode.py checks birth times on a real disk, and is skipped if that keeps none or doesn't reuse inodes. test/roll.py follows real folders through forty days of renames, moves and losses.
 
-Disks that keep whole seconds, and change times that lag, are only tried on the fake desk, and folders that may not be opened only on the fake disk. It hasn't been tried on a network disk, whose cached listings may break the assumption above. On ext4, a quiet desk of a million cases took 9 seconds and 430 MB.
+Disks that keep whole seconds, and change times that lag, are only tried on the fake desk, and folders that may not be opened only on the fake disk. It hasn't been tried on a network disk, whose cached listings may break the assumption above. On ext4, a quiet desk of a million cases took 9 seconds and 430 MB. Comparing and saving it took 16 seconds and 900 MB, and finding a million gone cases took 11 seconds. With a million gone and another million arrived, it took 23 seconds and 1.2 GB. The search takes longer if cases have subfolders, since it has to list those cases.
