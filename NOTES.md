@@ -1,8 +1,7 @@
 # Notes
 
 ## Open questions
-- **Is the folder of a case that has left "another case's folder"?** Say that cy and bo are both gone, and are found at `archive/cy` and `archive/cy/bo`. Here it isn't, since a case is a folder in a stage. Both paths are shown, but they don't make the exit code 1.
-- **Is a case that's renamed, and that the later survey may not open, "only renamed"?** Here it isn't, so it's gone and arrived. Its birth time isn't read, and by its inode alone it could be a new case in a deleted one's place.
+- **Does a subtotal add up ranges, or count cases?** Say that di is copied from offered to hired, which each hold one other case, so both rows read `1 to 2`. Adding the rows gives `2 to 4`, which counts di twice or not at all, and can be more than the Total. Here a subtotal counts the cases that the stages "hold between them", so it's 3. Without ranges, the two agree.
 
 ## Rules that must always hold
 1. Each case adds exactly one to the total, however often it's seen, however many copies it has, and whoever may open it.
@@ -13,6 +12,8 @@
 6. The desk is never changed, and saving leaves only the roll, which is replaced whole or not at all.
 7. The books balance: before + arrived − gone = now, which is the Total. Each old case is paired once or gone, and each new one is paired once or arrived.
 8. Between settled surveys without copies, a case whose identity is on the roll, and that was only renamed or moved among the stages, is never called gone or arrived.
+9. A subtotal comes from the same survey as the rows above it.
+10. Asking for a subtotal changes no other number in the report, and nothing in the roll.
 
 ## Other rules
 - Two different folders are the same case just if they have exactly the same name.
@@ -36,3 +37,8 @@
 - A path to save to is judged by where it leads. If it's a link, the file that it leads to is replaced.
 - The roll is saved before the report is printed, so it stays saved if printing fails.
 - Only a folder can be a gone case. One that's known by name is found at any folder of that name, even a stage or a counted case.
+- The folder of a case that has left isn't "another case's folder". If cy and bo are both gone, and are found at `archive/cy` and `archive/cy/bo`, both paths are shown, but they don't make the exit code 1.
+- A case that's renamed, and that the later survey may not open, isn't "only renamed", so rule 8 doesn't cover it. It's gone and arrived, since by its inode alone it could be a new case in a deleted one's place.
+- A subtotal counts each case once at most. A case is certain there if every stage that it counts toward is listed, and widens the range if only some are.
+- Tabs and line ends around a subtotal's label or stages are dropped like spaces, as they are in the moves. What's left is compared exactly, so `total` is a label that may be used.
+- Subtotals are checked before the desk or the roll is read, and only the first mistake is reported.
