@@ -27,6 +27,12 @@ test "a rename and a move share a line, and only a move can be disallowed" {
   expect moved.needs_attention()
 }
 
+test "a case that's renamed, and may no longer be opened, is gone and arrived" {
+  folder = roll.lasting_identity(Identity { device: 1, inode: 1, born: none }, 2)
+  expect lines_of(compared([row("ada", "hired", 1)], [Row { name: "bo", stage: "hired", folder }]))
+    == ["ada: gone from hired", "bo: arrived in hired"]
+}
+
 test "the lines are in byte order of name, with gone first on a tie" {
   odd = system.decode_file_name([0x80])
   before = [row("é", "hired", 1), row("bo", "hired", 2), row("ada", "hired", 3)]

@@ -328,6 +328,20 @@ test "a gone case is looked for throughout the desk" with scenarios {
   })
 }
 
+test "a case that's found inside one that has left needs no attention" with scenarios {
+  with_tool(() => {
+    add_cases(["received/ada", "screened/di", "offered/ed", "archive/cy/bo"])
+    expected = """
+      Since the roll: 5 before, 0 arrived, 2 gone, 3 now
+        bo: gone from received, found at archive/cy/bo
+        cy: gone from received, found at archive/cy
+
+      """
+    expect since("ada,received,\nbo,received,\ncy,received,\ndi,screened,\ned,offered,\n")
+      == (0, expected)
+  })
+}
+
 test "a case whose stage is no longer named is gone, and is found there" with scenarios {
   with_tool(() => {
     add_cases(["received/ada", "received/King, Bo", "received/ed", "screened/cy", "offered/cy"])
