@@ -258,7 +258,7 @@ fn Census.doubtful_names(self, later: Census) -> Set<Text> {
   doubtful
 }
 
-// How many cases were in a stage and no other, and how many may have been there.
+// How many cases were certainly in a stage, or a group of them, and how many may have been there.
 pub data Count { low: Size, high: Size }
 
 pub fn count_in(stage: Size, cases: [List<Folder>]) -> Count {
@@ -279,4 +279,29 @@ pub proof fn range_holds_the_truth(stage: Size, cases: [List<Folder>], places: [
   claim count_in(stage, cases).low
     <= places.count(place => place == stage)
     <= count_in(stage, cases).high
+}
+
+// How many cases some stages hold between them. Adding up their ranges won't do, since a case that
+// may be in either of two would count twice at the top of the range, and not at all at the bottom.
+pub fn count_among(stages: Set<Size>, cases: [List<Folder>]) -> Count {
+  Count {
+    low: cases.count(case => case.all(folder => folder.must_be_among(stages))),
+    high: cases.count(case => case.any(folder => folder.may_be_among(stages))),
+  }
+}
+
+fn Folder.must_be_among(self, stages: Set<Size>) -> Bool {
+  for stage in @earliest..=@furthest {
+    if not stages.has(stage) { return false }
+  }
+
+  true
+}
+
+fn Folder.may_be_among(self, stages: Set<Size>) -> Bool {
+  for stage in @earliest..=@furthest {
+    if stages.has(stage) { return true }
+  }
+
+  false
 }

@@ -34,6 +34,32 @@ test "a folder that's given a deleted one's inode is another case" {
   expect counted([[[seen("ada", 1)], [seen("bo", 1, born: 5)]]]) == "2: 1-1 1-1"
 }
 
+// The range of some stages together, after one sweep.
+fn counted_among(stages: [Size], listings: [List<Sighting>]) -> Text {
+  count = count_among(Set.of(stages), Census.of(listings).cases().values())
+  "{count.low}-{count.high}"
+}
+
+test "stages whose cases stay put hold the sum of their counts" {
+  expect counted_among([2, 0], [[seen("ada", 1), seen("bo", 2)], [seen("cy", 3)], [seen("di", 4)]])
+    == "3-3"
+}
+
+test "a copied case is certain among stages that have all its folders, and counts once" {
+  listings: List<List<Sighting>> = [[seen("ada", 1)], [], [seen("ada", 2)]]
+  expect counted_among([0, 2], listings) == "1-1"
+  expect counted_among([0, 1], listings) == "0-1"
+  expect counted_among([1], listings) == "0-0"
+}
+
+test "a moving case is only certain among stages that include all that it may have passed" {
+  listings: List<List<Sighting>> = [[seen("ada", 1)], [], [seen("ada", 1)], []]
+  expect counted_among([0, 1, 2], listings) == "1-1"
+  expect counted_among([0, 2], listings) == "0-1"
+  expect counted_among([1, 3], listings) == "0-1"
+  expect counted_among([3], listings) == "0-0"
+}
+
 // The names of the folders of one listing, once they're corrected by a later one.
 fn corrected(listing: [Sighting], later: [Sighting]) -> Text {
   var census = Census.of([listing])

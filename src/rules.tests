@@ -65,6 +65,11 @@ fn desk_with(habits: Habits, start: [Placed], actions: [List<Action>]) -> BusyDe
   desk
 }
 
+// The places that are chosen for a subtotal, as their positions in the plan.
+fn group_of(stages: [Stage], is_chosen: [Bool; 5]) -> Set<Size> {
+  Set.of([0, 1, 2, 3, 4].filter(place => is_chosen[place]).map(place => position(stages, place)))
+}
+
 fn position(stages: [Stage], place: Int) -> Size {
   stages.find_where(stage => stage.name == "{place}") else panic("each stage is in the plan")
 }
@@ -134,6 +139,7 @@ test "if cases only move forward, the total is exact and the ranges all hold at 
   places: [Place; 4],
   moves: List<(Small, Small, Small)>,
   extra_sweeps: Small,
+  is_chosen: [Bool; 5],
 ) {
   start = four_cases(places)
   var reached = places, steps = List<Step>()
@@ -149,10 +155,14 @@ test "if cases only move forward, the total is exact and the ranges all hold at 
     stages = layout.stages()
     cases = survey.run(stages, 2 + extra_sweeps).census.cases().values()
     expect cases.size == 4
-    expect Desk.history.any(state => [0, 1, 2, 3, 4].all(stage => {
-      count = census.count_in(position(stages, stage), cases)
-      count.low <= state.count(folder => folder.stage == stage) <= count.high
-    }))
+    subtotal = census.count_among(group_of(stages, is_chosen), cases)
+    expect Desk.history.any(state => {
+      subtotal.low <= state.count(folder => is_chosen[folder.stage]) <= subtotal.high
+        and [0, 1, 2, 3, 4].all(stage => {
+          count = census.count_in(position(stages, stage), cases)
+          count.low <= state.count(folder => folder.stage == stage) <= count.high
+        })
+    })
   }
 }
 
@@ -250,6 +260,7 @@ test "an unsettled survey's ranges are just as wide as its listings call for" (
   places: [Place; 4],
   steps: List<Step>,
   extra_sweeps: Small,
+  is_chosen: [Bool; 5],
 ) {
   start = four_cases(places)
   stages = layout.stages()
@@ -275,6 +286,12 @@ test "an unsettled survey's ranges are just as wide as its listings call for" (
         low: model.count(positions => positions.has(at) and positions.size == 1),
         high: model.count(positions => positions.has(at)),
       }
+    }
+
+    group = group_of(stages, is_chosen)
+    expect census.count_among(group, cases) == census.Count {
+      low: model.count(positions => positions.all(at => group.has(at))),
+      high: model.count(positions => positions.any(at => group.has(at))),
     }
   }
 }
