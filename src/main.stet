@@ -8,6 +8,7 @@ import ./report
 import ./roll
 import ./routes { Routes }
 import ./strays
+import ./subtotals
 import ./survey
 import ./workflow { Workflow }
 
@@ -21,13 +22,17 @@ type Command =
   | plan(moves: cli.File)  // show the order in which the stages would be listed
 
 data Count {
-  sweeps: survey.Sweeps = 6,  // how many sweeps to allow for the desk to settle
-  save: cli.File? = none,     // write this survey's roll
-  since: cli.File? = none,    // say what has changed since this roll
+  sweeps: survey.Sweeps = 6,          // how many sweeps to allow for the desk to settle
+  save: cli.File? = none,             // write this survey's roll
+  since: cli.File? = none,            // say what has changed since this roll
+  subtotals: List<cli.AnyText> = [],  // add a row for the cases in these stages
 }
 
 Command is cli.Cli
-Count is cli.Cli { save as "--save ROLL", since as "--since ROLL" }
+
+Count is cli.Cli {
+  save as "--save ROLL", since as "--since ROLL", subtotals as "--subtotal LABEL=STAGE,..."
+}
 
 // Exit codes
 const attention_needed: u8 = 1
@@ -52,16 +57,17 @@ fn count(moves: Workflow, top: Path, options: Count) -> u8 {
   // Settled or not, the survey is searched for copies, and both are reported, before any changes.
   claim if succeeds {
     last plan.make(moves) returned stages
+      and last subtotals.parse(_, stages) returned groups
       and last survey.run(stages, options.sweeps) returned findings
       and last duplicates.find(stages, searched) returned copied
       and identical(searched, findings.census)
       and if options.since is none {
-        io.printed() == report.of_survey(stages, findings) + report.of_duplicates(copied)
+        io.printed() == report.of_survey(stages, findings, groups) + report.of_duplicates(copied)
           and result == if copied.is_empty() { 0 } else { 1 }
       } else {
         last changes.compare returned comparison
           and io.printed()
-            == report.of_survey(stages, findings)
+            == report.of_survey(stages, findings, groups)
               + report.of_duplicates(copied)
               + report.of_comparison(comparison)
           and result == if copied.is_empty() and not comparison.needs_attention() { 0 } else { 1 }
@@ -88,11 +94,12 @@ fn count(moves: Workflow, top: Path, options: Count) -> u8 {
   claim before io.write_stdout(_) { options.save is none or io.save_with returned _ }
 
   stages = plan.make(moves)
+  groups = subtotals.parse(options.subtotals.map(request => request.text()), stages)
   old_rows = options.since.map(file => roll.parse(io.read(file.path())))
   with Desk = desk.open(top) {
     findings = survey.run(stages, options.sweeps)
     copied = duplicates.find(stages, findings.census)
-    var text = report.of_survey(stages, findings) + report.of_duplicates(copied)
+    var text = report.of_survey(stages, findings, groups) + report.of_duplicates(copied)
     var needs_attention = not copied.is_empty()
 
     if old_rows is some(rows) {

@@ -5,6 +5,7 @@ import ./census { Census, Count }
 import ./changes { Comparison, Event }
 import ./duplicates { Duplicate }
 import ./plan { Stage }
+import ./subtotals { Subtotal }
 import ./survey { Survey }
 
 const unsettled_warning = """
@@ -22,19 +23,19 @@ pub fn of_plan(stages: [Stage]) -> Text {
   unicode.format_table(rows, [:right])
 }
 
-pub fn of_survey(stages: [Stage], survey: Survey) -> Text {
+pub fn of_survey(stages: [Stage], survey: Survey, subtotals: [Subtotal]) -> Text {
   // It's the table of counts, with a warning just when the desk didn't settle.
   claim result
-    == unicode.format_table(count_rows(stages, survey.census), [:left, :right])
+    == unicode.format_table(count_rows(stages, survey.census, subtotals), [:left, :right])
       + if survey.is_settled { "" } else { "\n{unsettled_warning}\n" }
 
-  var text = unicode.format_table(count_rows(stages, survey.census), [:left, :right])
+  var text = unicode.format_table(count_rows(stages, survey.census, subtotals), [:left, :right])
   if not survey.is_settled { text.add("\n{unsettled_warning}\n") }
   text
 }
 
-fn count_rows(stages: [Stage], seen: Census) -> List<List<Text>> {
-  claim result.size == stages.size + 1
+fn count_rows(stages: [Stage], seen: Census, subtotals: [Subtotal]) -> List<List<Text>> {
+  claim result.size == stages.size + 1 + subtotals.size
 
   // Each stage's name is beside its own range.
   claim every at, stage in stages {
@@ -55,6 +56,12 @@ fn count_rows(stages: [Stage], seen: Census) -> List<List<Text>> {
   }
 
   rows.push(["Total", "{cases.size}"])
+  for subtotal in subtotals {
+    // The table would drop a direction mark, where the list of copies replaces it.
+    label = printf.replace_control_chars(subtotal.label)
+    rows.push([label, count_text(census.count_among(subtotal.stages, cases))])
+  }
+
   rows
 }
 
