@@ -132,6 +132,32 @@ def check_names_changing_hands(desk):
     assert all(report.total == CASES and not report.copied for report in results), results
 
 
+def subtotalled(desk):
+    """Returns each row's range by its label, with subtotals of all, two and one of the stages."""
+    command = [os.environ["PROGRAM"], "count", "moves", desk, "--sweeps", "2"]
+    for subtotal in ["all=" + ",".join(STAGES), "open=screened,offered", "new=received"]:
+        command += ["--subtotal", subtotal]
+    table = subprocess.check_output(command, text=True, timeout=120).partition("\n\n")[0]
+    rows = map(str.split, table.splitlines())
+    return {label: (int(words[0]), int(words[-1])) for label, *words in rows}
+
+
+def check_subtotals_while_moving(desk):
+    """Subtotals from another survey than the rows, or sums of their ranges, wouldn't agree."""
+    make_desk(desk, CASES)
+    clerks = start_clerks(desk, STAGES, os.rename)
+    results = []
+    while any(process.is_alive() for process in clerks):
+        rows = subtotalled(desk)
+        low, high = rows["received"]
+        assert rows["all"] == rows["Total"] == (CASES, CASES), rows
+        assert rows["new"] == (low, high) and rows["open"] == (CASES - high, CASES - low), rows
+        results.append(rows)
+
+    assert all(process.exitcode == 0 for process in clerks)
+    assert any(rows["new"][0] < rows["new"][1] for rows in results), "no survey met a move"
+
+
 def delete_and_remake(old, new):
     os.rmdir(old)
     os.mkdir(new)
@@ -154,6 +180,8 @@ if __name__ == "__main__":
 
     check_copies_while_moving("copied")
     check_names_changing_hands("renumbered")
+    check_subtotals_while_moving("subtotalled")
 
     make_desk("large", 100_000)
     assert survey("large") == Report(100_000, True, set())
+    assert subtotalled("large")["all"] == (100_000, 100_000)
