@@ -284,13 +284,31 @@ pub proof fn range_holds_the_truth(stage: Size, cases: [List<Folder>], places: [
 // How many cases some stages hold between them. Adding up their ranges won't do, since a case that
 // may be in either of two would count twice at the top of the range, and not at all at the bottom.
 pub fn count_among(stages: Set<Size>, cases: [List<Folder>]) -> Count {
+  // Each case counts once at most, and is only in doubt if it may be both inside and outside.
+  claim result.low == cases.count(case => not may_be_outside(case, stages))
+  claim result.high == cases.count(case => may_be_inside(case, stages))
+
   Count {
     low: cases.count(case => case.all(folder => folder.must_be_among(stages))),
     high: cases.count(case => case.any(folder => folder.may_be_among(stages))),
   }
 }
 
+spec fn may_be_inside(case: [Folder], stages: Set<Size>) -> Bool {
+  any folder in case {
+    any stage in folder.earliest..=folder.furthest { stages.has(stage) }
+  }
+}
+
+spec fn may_be_outside(case: [Folder], stages: Set<Size>) -> Bool {
+  any folder in case {
+    any stage in folder.earliest..=folder.furthest { not stages.has(stage) }
+  }
+}
+
 fn Folder.must_be_among(self, stages: Set<Size>) -> Bool {
+  claim result == every stage in @earliest..=@furthest { stages.has(stage) }
+
   for stage in @earliest..=@furthest {
     if not stages.has(stage) { return false }
   }
@@ -299,9 +317,31 @@ fn Folder.must_be_among(self, stages: Set<Size>) -> Bool {
 }
 
 fn Folder.may_be_among(self, stages: Set<Size>) -> Bool {
+  claim result == any stage in @earliest..=@furthest { stages.has(stage) }
+
   for stage in @earliest..=@furthest {
     if stages.has(stage) { return true }
   }
 
   false
+}
+
+// Wherever each case really was, the number in a group of stages is in the group's range.
+pub proof fn group_range_holds_the_truth(stages: Set<Size>, cases: [List<Folder>], places: [Size]) {
+  require places.size == cases.size
+  require every at, place in places {
+    any folder in cases[at] { folder.earliest <= place <= folder.furthest }
+  }
+
+  claim count_among(stages, cases).low
+    <= places.count(place => stages.has(place))
+    <= count_among(stages, cases).high
+
+  prove every at, place in places {
+    if stages.has(place) {
+      may_be_inside(cases[at], stages)
+    } else {
+      may_be_outside(cases[at], stages)
+    }
+  }
 }

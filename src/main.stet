@@ -90,6 +90,18 @@ fn count(moves: Workflow, top: Path, options: Count) -> u8 {
       and (options.since is none or roll.parse returned _)
   }
 
+  // There's one survey, which only starts once the subtotals have been accepted.
+  claim survey.run.calls.size <= 1
+  claim before survey.run(_, _) { subtotals.parse returned _ }
+
+  // The roll is that survey's, whatever the subtotals are.
+  claim before roll.save(_, rows, _) {
+    last plan.make(moves) returned stages
+      and last survey.run(stages, options.sweeps) returned findings
+      and last roll_of(stages, rolled, top) returned rows
+      and identical(rolled, findings)
+  }
+
   // There's no report unless the roll has been saved.
   claim before io.write_stdout(_) { options.save is none or io.save_with returned _ }
 

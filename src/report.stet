@@ -49,6 +49,15 @@ fn count_rows(stages: [Stage], seen: Census, subtotals: [Subtotal]) -> List<List
     if seen.is_roll_call(names) { result[stages.size] == ["Total", "{names.size}"] }
   }
 
+  // The subtotals follow, each with the range of its own stages, among the same cases.
+  claim every at, subtotal in subtotals {
+    row = result[stages.size + 1 + at]
+    label = printf.replace_control_chars(subtotal.label)
+    count = census.count_among(subtotal.stages, seen.cases().values())
+    row == [label, "{count.low} to {count.high}"]
+      or (count.low == count.high and row == [label, "{count.low}"])
+  }
+
   cases = seen.cases().values()
   var rows = List<List<Text>>()
   for at, stage in stages {
