@@ -32,6 +32,24 @@ The file of moves has any number of lines like these. The earlier stage is alway
 | `on hold` | a stage with no moves |
 | `# …` | a comment |
 
+## Subtotals
+Each `--subtotal LABEL=STAGE,STAGE,…` adds a row after Total, which says how many cases those stages hold between them. On the desk above:
+
+    headcount count moves desk --subtotal 'in progress=screened,offered' --subtotal early=received,screened
+
+The table becomes:
+
+    received          2
+    screened     0 to 1
+    offered      0 to 1
+    Total             3
+    in progress       1
+    early        2 to 3
+
+A case counts once in a subtotal, as it does in the Total. So cy is certainly in progress, whichever of its folders is the real one. A subtotal is only a range if a case may be either inside or outside its stages.
+
+The label is all that comes before the first `=`, and spaces around it and each stage are dropped. It can't be empty, `Total`, a stage's name or an earlier label. Each stage has to be one that the moves name, and can be listed once in each subtotal. Otherwise the exit code is 2, with no report and no roll saved.
+
 ## What changed since
 `--save ROLL` also writes the survey's roll, and `--since ROLL` compares the survey with one. They may name the same file. To go on from above:
 
@@ -63,18 +81,21 @@ A roll is CSV with the header `case,stage,folder`, and a row for each folder and
 - **Shared names.** Folders are one case just if they have exactly the same name. So two applicants whose folders have one name count as one copied case, and a copy that was given another name, such as `ada (copy)`, is a case of its own.
 - **Renames.** Linux may leave a folder out of a listing during which it's renamed, so a case that's renamed during every sweep can be missed. One that's both renamed and copied, or moved to another disk, may be counted under each name. Both take a desk that doesn't settle, and the report warns of them.
 - **Ranges when cases move back.** If the desk doesn't settle, the ranges cover where each case was seen. Those sightings were at different times, so there may be no one moment at which all the ranges held.
+- **Commas.** A stage with a comma in its name can't be listed in a subtotal.
 - **Cases without an identity on the roll** are only known by name, so one that's renamed is gone and arrived. That's so in a typed roll, on a disk without birth times, and for a folder that either survey wasn't allowed to open. A stage on another disk than the desk's also loses its identities if that disk's device number changes.
 - **The search for gone cases** doesn't list a folder whose link count says that it has no subfolders, if the desk's disk keeps such counts. One that gets them wrong, as a union of disks may, can hide a "found at".
 - **Saving.** A `kill -9` or a power cut can leave a hidden temporary file beside the roll, which the next save removes. If the disk fails at the very last sync, the exit code is 2 with the new roll in place. Names are saved as they are, so a spreadsheet may take one that begins with `=` for a formula.
 
 ## What's proved
-The proofs start from the moves as they were parsed, and from the disk's answers. They end at the rows that the report is made of.
+The proofs start from the moves and the subtotals as they were parsed, and from the disk's answers. They end at the rows that the report is made of.
 
 - **A forward mover is never missed.** Settled or not, a survey has every folder that exists throughout it and never moves to a stage that's listed earlier. Each stage is in the order once, and every forward move leads to a later one. This assumes that a listing has every folder that stays in its stage meanwhile, which Linux only promises if the folder keeps its name. It also assumes that the folder keeps its identity, but nothing about change times.
 - **Each name adds exactly one to the total.** The total is the number of different names among the survey's folders, and each folder belongs to the case of its name.
 - **A shared name is checked.** An unsettled survey only counts a folder as one case with another if its last full sweep saw it under that name, or didn't see it.
 - **Folders are counted where they were seen.** A folder's name, and its earliest and furthest stages, are ones that it was listed with. An unsettled survey counts every folder that it saw toward every stage that listed it, apart from the extra listing of step 5, which only changes names. A settled one has just the folders of its last revisit, with the listings that the revisit kept.
 - **A stage's row shows its own range.** That holds its true count, provided that no case was missed, and each was somewhere between the stages where one of its folders was seen.
+- **A subtotal's row shows the range of its own stages.** That runs from the number of cases that only count toward those stages to the number that count toward any of them. So no case counts twice, and it holds their true count on the same terms as a stage's row.
+- **Subtotals come from the same survey as the rows above them,** and change none of those rows' numbers. There's only one survey, which starts after the subtotals have been accepted, and the rows that are saved as the roll are made from it.
 - **Duplicates differ in device or inode,** and each was found by both searches.
 - **Copies are looked for whether or not the desk settled.** Every name that has two folders in the survey is searched for in every stage. If both searches find the same two different folders, it's among the copies to report, and the exit code is 1.
 - **Stages that could hide a case are listed again.** Those are the ones that a backward move leads to, and all that forward moves lead to from there.
@@ -87,7 +108,7 @@ The proofs start from the moves as they were parsed, and from the disk's answers
 ## What's only tested
 - That a settled survey is exact for one moment. This relies on the stages' change times, and on the wait for the disk's clock. It's proved that the wait comes before the listings, and that the time worked out for each stage is longer than a tick. The sleep itself is tested.
 - That a case that moves back or is renamed has to dodge every sweep to be missed. This relies on change times too.
-- That an unsettled survey's ranges all hold at one moment if cases only move forward. Each case that moves back can put them out by one.
+- That an unsettled survey's ranges, with its subtotals, all hold at one moment if cases only move forward. Each case that moves back can put a stage's out by one.
 - That cases stay apart when a name changes hands, if each is renamed at most once and only moves forward.
 - That a folder keeps its identity when it's moved, renamed, locked or unlocked.
 - That ranges are no wider than step 5 says.
@@ -95,8 +116,9 @@ The proofs start from the moves as they were parsed, and from the disk's answers
 - That a path into the desk is refused, by way of links, `..` or a second mount. The mount is only imitated on the fake disk, and is only looked for on the desk's own disk.
 - That the roll is replaced whole or not at all, and that names and identities survive saving and reading.
 - Grouping a roll's rows into cases, the order in which they're paired, which moves are allowed, finding gone cases, and the lines and the exit code that report all that.
+- Reading the subtotals and refusing faulty ones, and that they don't change "Since the roll".
 - Reading the moves; reading listings, identities, birth times and change times from the disk; and the report's layout, including the text of its list of copies.
 
 Generated tests compare surveys with the full history of a fake desk. They draw its moves, with branches and moves back, what staff do, its clock's tick, and whether a listing catches folders that pass through. test/motion.py races the built program against processes that move and copy real folders. test/reused_inode.py checks birth times on a real disk, and is skipped if that keeps none or doesn't reuse inodes. test/roll.py follows real folders through forty days of renames, moves and losses.
 
-Disks that keep whole seconds, and change times that lag, are only tried on the fake desk, and folders that may not be opened only on the fake disk. It hasn't been tried on a network disk, whose cached listings may break the assumption above. On ext4, a quiet desk of a million cases took 9 seconds and 430 MB. Comparing and saving it took 16 seconds and 900 MB, and finding a million gone cases took 11 seconds. With a million gone and another million arrived, it took 23 seconds and 1.2 GB. The search takes longer if cases have subfolders, since it has to list those cases.
+Disks that keep whole seconds, and change times that lag, are only tried on the fake desk, and folders that may not be opened only on the fake disk. It hasn't been tried on a network disk, whose cached listings may break the assumption above. On ext4, a quiet desk of a million cases took 9 seconds and 430 MB, and a hundred subtotals made no difference that could be measured. Comparing and saving it took 16 seconds and 900 MB, and finding a million gone cases took 11 seconds. With a million gone and another million arrived, it took 23 seconds and 1.2 GB. The search takes longer if cases have subfolders, since it has to list those cases.
