@@ -87,23 +87,33 @@ A roll is CSV with the header `case,stage,folder`, and a row for each folder and
 - **Saving.** A `kill -9` or a power cut can leave a hidden temporary file beside the roll, which the next save removes. If the disk fails at the very last sync, the exit code is 2 with the new roll in place. Names are saved as they are, so a spreadsheet may take one that begins with `=` for a formula.
 
 ## What's proved
-The proofs start from the moves and the subtotals as they were parsed, and from the disk's answers. They end at the rows that the report is made of.
+The proofs start from the moves and the subtotals as they were parsed, and from the disk's answers. They end at the rows that the report is made of. A case here means a name, as under "Shared names" above.
 
-- **A forward mover is never missed.** Settled or not, a survey has every folder that exists throughout it and never moves to a stage that's listed earlier. Each stage is in the order once, and every forward move leads to a later one. This assumes that a listing has every folder that stays in its stage meanwhile, which Linux only promises if the folder keeps its name. It also assumes that the folder keeps its identity, but nothing about change times.
-- **Each name adds exactly one to the total.** The total is the number of different names among the survey's folders, and each folder belongs to the case of its name.
-- **A shared name is checked.** An unsettled survey only counts a folder as one case with another if its last full sweep saw it under that name, or didn't see it.
-- **Folders are counted where they were seen.** A folder's name, and its earliest and furthest stages, are ones that it was listed with. An unsettled survey counts every folder that it saw toward every stage that listed it, apart from the extra listing of step 5, which only changes names. A settled one has just the folders of its last revisit, with the listings that the revisit kept.
-- **A stage's row shows its own range.** That holds its true count, provided that no case was missed, and each was somewhere between the stages where one of its folders was seen.
-- **A subtotal's row shows the range of its own stages.** That runs from the number of cases that only count toward those stages to the number that count toward any of them. So no case counts twice, and it holds their true count on the same terms as a stage's row.
-- **Subtotals come from the same survey as the rows above them,** and change none of those rows' numbers. There's only one survey, which starts after the subtotals have been accepted, and the rows that are saved as the roll are made from it.
-- **Duplicates differ in device or inode,** and each was found by both searches.
-- **Copies are looked for whether or not the desk settled.** Every name that has two folders in the survey is searched for in every stage. If both searches find the same two different folders, it's among the copies to report, and the exit code is 1.
+**Counting**
+- **A folder that only moves forward is never missed,** if it's there throughout and isn't renamed. That's so whether or not the desk settles. It assumes that the folder keeps its identity, and that a listing has every folder that stays put meanwhile.
+- **The order follows the moves.** Each stage is in it once, and every forward move leads to a later one.
 - **Stages that could hide a case are listed again.** Those are the ones that a backward move leads to, and all that forward moves lead to from there.
-- **The warning is printed** just when the desk didn't settle.
+- **Each name adds exactly one to the total,** however many of the survey's folders have it.
+- **A shared name is checked.** An unsettled survey doesn't count a folder as one case with another if its last full sweep only saw that folder under a different name.
+- **Folders are counted where they were seen.** A folder's name, and its earliest and furthest stages, all come from listings. A settled survey uses just one listing of each stage, which its last revisit made or kept. An unsettled one counts each folder toward every stage that listed it, except in step 5's extra listing.
+- **A stage's range holds its true count,** provided that no case was missed, and each was somewhere between the stages where one of its folders was seen.
+- **So does a subtotal's,** on the same terms. It runs from the number of cases that only count toward its stages to the number that count toward any of them, so no case counts twice.
+- **Subtotals come from the same survey as the rows above them,** and change none of those rows' numbers. There's only one survey, which starts after the subtotals have been accepted, and the roll is made from it too.
+- **The warning is printed** just when the survey judges that the desk didn't settle. Whether it judges rightly is only tested.
+
+**Copies**
+- **Folders that are reported as copies are different ones,** by device or inode, and both searches found each of them.
+- **Copies are looked for whether or not the desk settled.** Every name that has two folders in the survey is searched for in every stage. If both searches find the same two different folders, it's among the copies to report, and the exit code is 1.
+
+**The roll**
+- **The only change to any file is a save.** That only happens with `--save`, after any old roll has been read, and there's no report unless it succeeded. The path is first checked to be outside the desk, but that check is only tested.
+- **The books balance.** Before + arrived − gone = now, and "now" is the Total.
+
+The next four rules are proved only of the step that makes the rows, counts them or pairs them. That each step is given the right rows and identities, and that its answer is what's saved or printed, is only tested.
 - **The roll's rows** have each of the survey's folders in each stage that it counts toward, and nothing else.
-- **The books balance.** Before + arrived − gone = now. "Before" is the number of names among the old roll's rows, and "now" is the Total. Each old case is paired once or gone, and each new one is paired once or arrived.
-- **A case that keeps its folder is never gone or arrived.** An old and a new case that share a folder with each other, and none with any other case, are paired, whatever their names and stages. Cases that share neither a folder nor a name never are.
-- **The only change to any file is a save.** That only happens with `--save`, after any old roll has been read, and to a path that has passed the check for being inside the desk. There's no report unless it succeeded. The check itself is only tested.
+- **"Before"** is the number of names on the old roll.
+- **Each case is accounted for once.** An old one is paired once or gone, and a new one is paired once or arrived. Cases that share neither an identity nor a name are never paired.
+- **A case that keeps its identity is never gone or arrived,** whatever its name and stage. Both rolls have to give that identity (see "Limits"), and neither the old case nor the new may share one with any other.
 
 ## What's only tested
 - That a settled survey is exact for one moment. This relies on the stages' change times, and on the wait for the disk's clock. It's proved that the wait comes before the listings, and that the time worked out for each stage is longer than a tick. The sleep itself is tested.
