@@ -44,3 +44,48 @@ Each of these follows a written rule or limit, and was seen to happen.
 - A case called `=1+1` is saved as it is, so a spreadsheet may run it.
 
 **`--save` replaces any file outside the desk,** even if it isn't a roll. `count moves desk --save moves` replaced the moves, and exited with 0.
+
+## 2027-01-08, a second review, of commit d6f73f7
+The code is as it was above, so those bugs stand. This looked where that review didn't, with the built program and real folders:
+- 3,278 surveys of random moves files on ext4 and tmpfs, while cases moved forward, moved back once or took over each other's names. Each was checked against a log of the moves, and 1,161 didn't settle. The Total was always right, and no case was called gone or arrived, then or by the next run. Settled counts were those of one moment. So were unsettled ranges and subtotals, where no case moved back.
+- A disk error in each open, read, listing, stat, write, sync and rename of a run, one at a time, and six signals at 60 moments each. No count was wrong. The errors left the roll either as it was or replaced.
+- Moves with a byte-order mark, CR LF or CR line ends, bad arrows and circles. Malformed rolls with each line end, and the line that's named. Names of 255 bytes.
+- A desk and stages that may only be listed, or only entered. A desk reached by a link from another disk. Saving by way of `/dev/fd`, `/proc` and a hard link into the desk.
+- Deep folders on a desk that's in use, and a million cases with subfolders, in eight stages.
+
+Not tried: second mounts, and union or network disks.
+
+### Bug
+**3. A lost case isn't found if another applicant has very deep folders, and an unrelated case moves.** Unlike in bug 1, neither the lost case nor the one that it's in moves. It's rare, since it takes over 60 levels of folders, but there's no warning.
+
+Input: the moves are `received -> screened <-> offered`, and the desk has `received/ada`, `received/bo`, `screened/al` and `screened/cy`. In al are 70 levels of `old/old/…`, and at the bottom 20,000 folders that each have a subfolder. Save a roll, and move bo into `screened/cy/`. Run `count moves desk --since roll.csv --save roll.csv`. Halfway through its 0.5 s, run `mv desk/received/ada desk/screened/`.
+
+Right answer: `bo: gone from received, found at screened/cy/bo`, and exit code 1, as it gives if ada stays put. README.md says that a gone case is looked for throughout the desk, and the roll's ticket says "at any depth". Every folder could be read.
+
+It printed just `bo: gone from received`, exited with 0, and saved a roll without bo. Of 20 moments spread evenly over the run, a move at 14 did this, and at none with 60 levels. The 20,000 folders only make it likelier. With 100 empty levels, and another case going in and out of screened every 2 ms, 13 of 20 runs didn't find bo.
+
+### For the owner to decide
+Each of these was seen to happen.
+
+**More ways for bo to be in `screened/cy/bo` while the exit code is 0.** With `--save`, none is looked for again.
+- The report couldn't be written, as to a full disk. That run exits with 2, but has replaced the roll, so the next one says `0 gone` and nobody ever sees bo's line. NOTES.md allows this.
+- The disk gave one I/O error while the search was at screened, cy or bo. It's skipped without a word, as a locked folder is. The same error during the count gives exit code 2.
+- Two applicants were both called bo, and one was dropped into cy. The report of a copy goes away, and nothing else is said.
+- The desk is a link, and was pointed at another desk during the run. The counts were the old desk's, but bo wasn't found.
+
+**A stage whose name begins with `#` can lose a line of the moves.** With `received -> screened -> #2 interview` and then `#2 interview -> offered`, the second line is a comment. So offered had no row, and the Total left out its case, with exit code 0. Should such a name be refused?
+
+**A slip in a typed roll's stage hides a move that isn't allowed.** `ada, offered,` with a space, or `ada,Offered,`, is a stage that's "no longer named". So ada's move back to received was listed without "which isn't allowed", and the exit code was 0.
+
+**A typed roll can raise a false alarm.** di had been moved to `withdrawn/di`, and ada had a subfolder `references/di`. It said `found at received/ada/references/di`, and exited with 1.
+
+**A million cases can take over a minute on a desk that's in use.** The roll's ticket asks for "well under a minute", and README.md only times quiet desks. These are for `--since` with `--save`, with eight stages and one case gone:
+
+| Cases | Quiet | One forward move a second |
+|-|-|-|
+| Empty | 25 s | 44 to 50 s |
+| With three subfolders each | 35 to 41 s | 62 to 71 s |
+
+On that desk, a case that went back and forth once a second was missed in one of two surveys, under the warning, and dropped off the roll.
+
+**A stage may be called `Total`,** though a subtotal may not. The table then has two rows of that name.
