@@ -1,7 +1,7 @@
 # Notes
 
 ## Open questions
-- **Does a subtotal add up ranges, or count cases?** Say that di is copied from offered to hired, which each hold one other case, so both rows read `1 to 2`. Adding the rows gives `2 to 4`, which counts di twice or not at all, and can be more than the Total. Here a subtotal counts the cases that the stages "hold between them", so it's 3. Without ranges, the two agree.
+None.
 
 ## Rules that must always hold
 1. Each case adds exactly one to the total, however often it's seen, however many copies it has, and whoever may open it.
@@ -39,6 +39,6 @@
 - Only a folder can be a gone case. One that's known by name is found at any folder of that name, even a stage or a counted case.
 - The folder of a case that has left isn't "another case's folder". If cy and bo are both gone, and are found at `archive/cy` and `archive/cy/bo`, both paths are shown, but they don't make the exit code 1.
 - A case that's renamed, and that the later survey may not open, isn't "only renamed", so rule 8 doesn't cover it. It's gone and arrived, since by its inode alone it could be a new case in a deleted one's place.
-- A subtotal counts each case once at most. A case is certain there if every stage that it counts toward is listed, and widens the range if only some are.
+- A subtotal counts cases, each once at most, and doesn't add up its stages' ranges. A case is certain there if every stage that it counts toward is listed, and widens the range if only some are.
 - Tabs and line ends around a subtotal's label or stages are dropped like spaces, as they are in the moves. What's left is compared exactly, so `total` is a label that may be used.
 - Subtotals are checked before the desk or the roll is read, and only the first mistake is reported.
