@@ -527,3 +527,13 @@ test "a faulty subtotal gives no report, and nothing is saved" with scenarios {
     expect read_file("roll.csv") is none
   })
 }
+
+test "a roll with CR line ends may have a line feed in a name" with scenarios {
+  with_tool(() => {
+    write_file("moves", "received\n")
+    add_cases(["received/a\nb"])
+    write_file("roll.csv", "case,stage,folder\r\"a\nb\",received,\r")
+    stdout = "received  1\nTotal     1\n\nSince the roll: 1 before, 0 arrived, 0 gone, 1 now\n"
+    expect run_command("count moves desk --since roll.csv") == CommandResult { stdout }
+  })
+}
