@@ -74,6 +74,29 @@ test "a spreadsheet's byte-order mark, quotes and line ends are read" {
   ]
 }
 
+test "whatever its names, a roll reads the same with each line end" (
+  names: List<(Piece, List<Piece>)>,
+  starts_blank: Bool,
+) {
+  var rows = List<Row>(), lines: List<Text> = ["case,stage,folder"]
+  if starts_blank { lines.insert(0, "") }
+  for (first, rest) in names {
+    name = first.text + rest.map(piece => piece.text).join("")
+    rows.push(Row { name, stage: "x", folder: none })
+    lines.push(`"` + name.replace(`"`, `""`) + `",x,`)
+  }
+
+  ending = each("\n", "\r\n", "\r")
+  text = each("", "\u{feff}") + lines.join(ending)
+  expect parse(system.raw_name_bytes(text + each("", ending))) == rows
+
+  line = lines.join("\n").count("\n") + 2
+  expect parse(system.raw_name_bytes("{text}{ending}bo")) fails Malformed {
+    line,
+    mistake: :cell_count,
+  }
+}
+
 test "a roll needs its header" {
   text = each("", "ada,x,\n", "case,stage\n", "stage,case,folder\n", "case,stage,folder,note\n")
   expect parse(text) fails Malformed { line: 1, mistake: :header }
