@@ -34,6 +34,7 @@ None.
 - A roll is saved with LF line ends, and each name's own bytes, even if they aren't UTF-8.
 - A roll calls the desk's own disk device 0, so that its identities still hold if that's mounted under another number.
 - A roll is malformed if its header isn't exactly `case,stage,folder`, or a row hasn't three cells, has no case or no stage, or has a `folder` that isn't in the saved form. Blank lines and repeated rows change nothing.
+- CR alone ends a roll's lines just if it ends the first one.
 - A path to save to is judged by where it leads. If it's a link, the file that it leads to is replaced.
 - The roll is saved before the report is printed, so it stays saved if printing fails.
 - Only a folder can be a gone case. One that's known by name is found at any folder of that name, even a stage or a counted case.

@@ -143,8 +143,10 @@ pub Malformed is Shown {
 pub fn parse(contents: [u8]) -> List<Row> {
   var text = system.decode_file_name(contents)
 
-  // A spreadsheet on a Mac may end its lines with CR alone.
-  if not text.has('\n') {
+  // A spreadsheet on a Mac may end its lines with CR alone. Only the first line can show that,
+  // since a name may have either character in it.
+  (first_line, rest) = text.cut('\r')
+  if rest is some(after) and not first_line.has('\n') and not after.starts_with("\n") {
     text = csv.repair(text, ',', csv.Leniency { allow_lone_cr: true })
   }
 
