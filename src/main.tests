@@ -537,3 +537,34 @@ test "a roll with CR line ends may have a line feed in a name" with scenarios {
     expect run_command("count moves desk --since roll.csv") == CommandResult { stdout }
   })
 }
+
+test "a stage that would make a line a comment is refused" with scenarios {
+  with_tool(() => {
+    write_file("moves", "received -> screened\nscreened -> #2 interview\n#2 interview -> offered\n")
+    add_cases(["received/ada", "received/bo", "screened/cy", "offered/di", "#2 interview/ed"])
+    expect run_command("count moves desk") == refusal(
+      "line 2 of the moves: a stage can't begin with #, and a comment takes a whole line"
+    )
+  })
+}
+
+test "a slip in an arrow is refused" with scenarios {
+  with_tool(() => {
+    write_file("moves", "# Hiring\nreceived -> screened\nscreened --> offered\n")
+    expect run_command("plan moves")
+      == refusal("line 3 of the moves: the arrows are ->, <- and <->")
+
+    write_file("moves", "received → screened\n")
+    expect run_command("plan moves")
+      == refusal("line 1 of the moves: the arrows are ->, <- and <->")
+  })
+}
+
+test "a name may have a dash or a later #, and a comment may have anything" with scenarios {
+  with_tool(() => {
+    comment = "# Hiring --> 2027 → onward\n"
+    write_file("moves", "{comment}received->x-ray -> interview #2 -> grade A- -> offered\n")
+    stdout = "1  received\n2  x-ray\n3  interview #2\n4  grade A-\n5  offered\n"
+    expect run_command("plan moves") == CommandResult { stdout }
+  })
+}
