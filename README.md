@@ -32,6 +32,8 @@ The file of moves has any number of lines like these. The earlier stage is alway
 | `on hold` | a stage with no moves |
 | `# …` | a comment |
 
+A comment takes a whole line, and any line beginning with `#` is one, even if it's indented. So a stage's name can't begin with `#`. Nor can it have `<`, `>`, `→`, `←` or `↔` in it, and an arrow can't touch a further `-`, as in `-->`. Those are refused with the line's number. `interview #2` and `grade A-` are names.
+
 ## Subtotals
 Each `--subtotal LABEL=STAGE,STAGE,…` adds a row after Total, which says how many cases those stages hold between them. On the desk above:
 

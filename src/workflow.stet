@@ -19,6 +19,7 @@ pub table Mistake | message: LogLine {
   missing_stage   | "an arrow needs a stage on each side"
   unknown_arrow   | "the arrows are ->, <- and <->"
   not_a_name      | "a stage has to be the name of one folder"
+  like_a_comment  | "a stage can't begin with #, and a comment takes a whole line"
   same_stage      | "a move has to lead to another stage"
 }
 
@@ -66,7 +67,8 @@ fn Workflow.add_line(edit self, line: Str) {
 // Returns the stage's position, adding it if it's new.
 fn Workflow.add_stage(edit self, name: Str) -> Size {
   if name.is_empty() { fail Mistake.missing_stage }
-  if name.has('<') or name.has('>') { fail Mistake.unknown_arrow }
+  if ["<", ">", "→", "←", "↔"].any(sign => name.contains(sign)) { fail Mistake.unknown_arrow }
+  if name.starts_with("#") { fail Mistake.like_a_comment }
   if name is "." | ".." or name.has('/') or name.has(0) { fail Mistake.not_a_name }
 
   if @stages.find_where(stage => stage == name) is some(known) { return known }
@@ -79,10 +81,11 @@ fn split_at_arrows(line: Str) -> (List<Str>, List<Arrow>) {
   var names = List<Str>(), arrows = List<Arrow>(), start = 0, at = 0
   while at < line.size {
     if Arrow.all.first_where(each => line.bytes[at..].starts_with(each.spelling)) is some(arrow) {
+      end = at + arrow.spelling.size
+      if line.get(at - 1) == '-' or line.get(end) == '-' { fail Mistake.unknown_arrow }
       names.push(line[start..at])
       arrows.push(arrow)
-      at += arrow.spelling.size
-      start = at
+      (start, at) = (end, end)
     } else {
       at += 1
     }
