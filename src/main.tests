@@ -568,3 +568,56 @@ test "a name may have a dash or a later #, and a comment may have anything" with
     expect run_command("plan moves") == CommandResult { stdout }
   })
 }
+
+const four_cases: List<Str> = ["received/ada", "received/bo", "screened/cy", "offered/di"]
+const four_counted = "received  2\nscreened  1\noffered   1\nTotal     4\n"
+
+fn not_a_roll(path: Str) -> CommandResult {
+  refusal("the roll can't be saved to {path}, which isn't a roll")
+}
+
+test "--save doesn't replace the moves" with scenarios {
+  with_tool(() => {
+    add_cases(four_cases)
+    moves = read_file("moves")
+    expect run_command("count moves desk --save moves") == not_a_roll("moves")
+    expect read_file("moves") == moves
+  })
+}
+
+test "--save replaces a damaged roll, or an empty file" with scenarios {
+  with_tool(() => {
+    add_cases(four_cases)
+    write_file("roll.csv", "\u{feff}case,stage,folder\r\nzed,received,\r\n\"broken")
+    expect run_command("count moves desk --save roll.csv") == CommandResult { stdout: four_counted }
+
+    write_file("empty.csv", "")
+    add_cases(["offered/ed"])
+    stdout = """
+      received  2
+      screened  1
+      offered   2
+      Total     5
+
+      Since the roll: 4 before, 1 arrived, 0 gone, 5 now
+        ed: arrived in offered
+
+      """
+    expect run_command("count moves desk --since roll.csv --save empty.csv")
+      == CommandResult { stdout }
+    expect read_file("empty.csv")
+      == "{header}ada,received,\nbo,received,\ncy,screened,\ndi,offered,\ned,offered,\n"
+  })
+}
+
+test "--save takes /dev/null, and says first that a file is inside the desk" with scenarios {
+  with_tool(() => {
+    add_cases(four_cases)
+    expect run_command("count moves desk --save /dev/null")
+      == CommandResult { stdout: four_counted }
+
+    write_file("desk/notes", "Call bo.")
+    expect run_command("count moves desk --save desk/notes")
+      == refusal("the roll can't be saved to desk/notes, which is inside the desk")
+  })
+}
