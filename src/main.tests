@@ -2,7 +2,8 @@
 import file_details
 import io
 import server/scenarios {
-  CommandResult, main_host, read_file, run_command, start_command, wait, write_file,
+  CommandResult, main_host, read_file, read_file_bytes, run_command, start_command, wait,
+  write_file,
 }
 
 fn with_tool(scene: fn()) {
@@ -619,5 +620,90 @@ test "--save takes /dev/null, and says first that a file is inside the desk" wit
     write_file("desk/notes", "Call bo.")
     expect run_command("count moves desk --save desk/notes")
       == refusal("the roll can't be saved to desk/notes, which is inside the desk")
+  })
+}
+
+// How a file may begin.
+table FirstLine | text: Str                  | is_header: Bool {
+  saved         | "case,stage,folder"        | true
+  quoted        | `"case","stage","folder"`  | true
+  blank         | ""                         | false
+  cut_short     | "case,stage,folde"         | false
+  longer        | "case,stage,folders"       | false
+  wider         | `"case","stage","folder",` | false
+  capital       | "Case,stage,folder"        | false
+  indented      | " case,stage,folder"       | false
+  unclosed      | `case,stage,"folder`       | false
+  second        | "notes\ncase,stage,folder" | false
+}
+
+table LineEnd | text: Str {
+  lf          | "\n"
+  cr_lf       | "\r\n"
+  cr          | "\r"
+}
+
+// The most blank lines put the header across the end of the first read.
+table Margin | blank_lines: Size {
+  bare       | 0
+  one        | 1
+  wide       | 65_530
+}
+
+data OldFile { has_bom: Bool, margin: Margin, ending: LineEnd, rest: List<u8>? }
+
+test "a file is replaced just if it's empty or begins with a roll's header" (file: OldFile)
+    with scenarios {
+  with_tool(() => {
+    add_cases(four_cases)
+    first = each(FirstLine.all)
+    var contents = concat([
+      if file.has_bom { "\u{feff}" } else { "" },
+      file.ending.text.repeat(file.margin.blank_lines),
+      first.text,
+    ])
+    if file.rest is some(rest) { contents.extend(concat([file.ending.text, "x", rest])) }
+    write_file("old", contents)
+    file_details.make_symlink("old", "link")
+
+    path = each("old", "link")
+    result = run_command("count moves desk --save {path}")
+    if first.is_header or contents.is_empty() {
+      expect result == CommandResult { stdout: four_counted }
+      expect read_file("old") == "{header}ada,received,\nbo,received,\ncy,screened,\ndi,offered,\n"
+    } else {
+      expect result == not_a_roll(path)
+      expect read_file_bytes("old") == contents
+    }
+  })
+}
+
+test "a file that may be written, but not read, isn't replaced" with scenarios {
+  with_tool(() => {
+    add_cases(four_cases)
+    contents = each(header, "Call bo.")
+    write_file("old", contents)
+    file_details.chmod("old", 0o200)
+    expect run_command("count moves desk --save old") == refusal(`"old": permission denied`)
+    expect read_file("old") == contents
+  })
+}
+
+test "a disk error at any point doesn't get another file replaced" with scenarios {
+  with_tool(() => {
+    write_file("moves", "received")
+    add_cases(["received/ada"])
+    write_file("notes", "Call bo.")
+    calls_before_failure = each(0..=80)
+    main_host().edit_disk(disk => { disk.failing_calls = [calls_before_failure] })
+    result = run_command("count moves desk --save notes")
+    main_host().edit_disk(disk => {
+      // So none was left out.
+      if calls_before_failure == 80 { expect disk.failing_calls.size == 1 }
+      disk.failing_calls = []
+    })
+
+    expect result.exit_code == 2 and result.stdout == ""
+    expect read_file("notes") == "Call bo."
   })
 }
