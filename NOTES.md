@@ -14,6 +14,7 @@ None.
 8. Between settled surveys without copies, a case whose identity is on the roll, and that was only renamed or moved among the stages, is never called gone or arrived.
 9. A subtotal comes from the same survey as the rows above it.
 10. Asking for a subtotal changes no other number in the report, and nothing in the roll.
+11. Saving never destroys a file that isn't a roll.
 
 ## Other rules
 - Two different folders are the same case just if they have exactly the same name.
@@ -36,6 +37,7 @@ None.
 - A roll is malformed if its header isn't exactly `case,stage,folder`, or a row hasn't three cells, has no case or no stage, or has a `folder` that isn't in the saved form. Blank lines and repeated rows change nothing.
 - CR alone ends a roll's lines just if it ends the first one.
 - A path to save to is judged by where it leads. If it's a link, the file that it leads to is replaced.
+- A save leaves a file that it can't read untouched, and exits with 2. A file of only blank lines isn't empty, and isn't a roll.
 - The roll is saved before the report is printed, so it stays saved if printing fails.
 - Only a folder can be a gone case. One that's known by name is found at any folder of that name, even a stage or a counted case.
 - The folder of a case that has left isn't "another case's folder". If cy and bo are both gone, and are found at `archive/cy` and `archive/cy/bo`, both paths are shown, but they don't make the exit code 1.

@@ -69,7 +69,7 @@ The usual report is followed by:
 
 Old and new cases are paired by folder and name, then by folder, and then by name. A gone case is looked for throughout the desk. The exit code is also 1 if one is found inside another case's folder, or if a case made a move that no chain of moves allows.
 
-A roll is CSV with the header `case,stage,folder`, and a row for each folder and each stage that it counts toward. If you type one by hand, leave `folder` empty. It can't be saved inside the desk. If it's missing, malformed or can't be saved, the exit code is 2, and there's no report.
+A roll is CSV with the header `case,stage,folder`, and a row for each folder and each stage that it counts toward. If you type one by hand, leave `folder` empty. It can't be saved inside the desk. A file that's already there is only replaced if it's empty or begins with a roll's header, even if later rows are damaged. If it's missing, malformed or can't be saved, the exit code is 2, and there's no report.
 
 ## How it counts
 1. A *sweep* lists the stages in an order in which every forward move leads to a later one. A case can run ahead of it, but can't get behind it without moving back.
@@ -86,7 +86,7 @@ A roll is CSV with the header `case,stage,folder`, and a row for each folder and
 - **Commas.** A stage with a comma in its name can't be listed in a subtotal.
 - **Cases without an identity on the roll** are only known by name, so one that's renamed is gone and arrived. That's so in a typed roll, on a disk without birth times, and for a folder that either survey wasn't allowed to open. A stage on another disk than the desk's also loses its identities if that disk's device number changes.
 - **The search for gone cases** doesn't list a folder whose link count says that it has no subfolders, if the desk's disk keeps such counts. One that gets them wrong, as a union of disks may, can hide a "found at".
-- **Saving.** A `kill -9` or a power cut can leave a hidden temporary file beside the roll, which the next save removes. If the disk fails at the very last sync, the exit code is 2 with the new roll in place. Names are saved as they are, so a spreadsheet may take one that begins with `=` for a formula.
+- **Saving.** The old file is checked just before the new roll is written, so one that another program puts there during that write is still replaced. A `kill -9` or a power cut can leave a hidden temporary file beside the roll, which the next save removes. If the disk fails at the very last sync, the exit code is 2 with the new roll in place. Names are saved as they are, so a spreadsheet may take one that begins with `=` for a formula.
 
 ## What's proved
 The proofs start from the moves and the subtotals as they were parsed, and from the disk's answers. They end at the rows that the report is made of. A case here means a name, as under "Shared names" above.
@@ -108,7 +108,7 @@ The proofs start from the moves and the subtotals as they were parsed, and from 
 - **Copies are looked for whether or not the desk settled.** Every name that has two folders in the survey is searched for in every stage. If both searches find the same two different folders, it's among the copies to report, and the exit code is 1.
 
 **The roll**
-- **The only change to any file is a save.** That only happens with `--save`, after any old roll has been read, and there's no report unless it succeeded. The path is first checked to be outside the desk, but that check is only tested.
+- **The only change to any file is a save.** That only happens with `--save`, after any old roll has been read, and there's no report unless it succeeded. The path is first checked to be outside the desk, and to have no file but an empty one or a roll. Those two checks are only tested.
 - **The books balance.** Before + arrived − gone = now, and "now" is the Total.
 
 The next four rules are proved only of the step that makes the rows, counts them or pairs them. That each step is given the right rows and identities, and that its answer is what's saved or printed, is only tested.

@@ -15,6 +15,7 @@ import ./workflow { Workflow }
 // Saving the roll is the only way in which any file is changed.
 claim never uses files except [files.read, io.save_with]
 claim before io.save_with(path, _, _) { last desk.holds(_, path) returned false }
+claim before io.save_with(path, _, _) { last roll.may_replace(path) returned true }
 
 // Counts case folders while people move them between stages.
 type Command =

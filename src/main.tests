@@ -684,7 +684,7 @@ test "a file that may be written, but not read, isn't replaced" with scenarios {
     contents = each(header, "Call bo.")
     write_file("old", contents)
     file_details.chmod("old", 0o200)
-    expect run_command("count moves desk --save old") == refusal(`"old": permission denied`)
+    expect run_command("count moves desk --save old") == refusal(`"./old": access is denied`)
     expect read_file("old") == contents
   })
 }

@@ -141,23 +141,26 @@ pub Malformed is Shown {
 }
 
 pub fn parse(contents: [u8]) -> List<Row> {
-  var text = system.decode_file_name(contents)
+  parse_text(csv_text(contents)) catch csv.ParseError(e) {
+    fail Malformed { line: e.line, mistake: :not_csv }
+  }
+}
+
+fn csv_text(contents: [u8]) -> Text {
+  text = system.decode_file_name(contents)
 
   // A spreadsheet on a Mac may end its lines with CR alone. Only the first line can show that,
   // since a name may have either character in it.
-  (first_line, rest) = text.cut('\r')
-  if rest is some(after) and not first_line.has('\n') and not after.starts_with("\n") {
-    text = csv.repair(text, ',', csv.Leniency { allow_lone_cr: true })
-  }
-
-  parse_text(text) catch csv.ParseError(e) { fail Malformed { line: e.line, mistake: :not_csv } }
+  (first_line, some(rest)) = text.cut('\r') else return text
+  if first_line.has('\n') or rest.starts_with("\n") { return text }
+  csv.repair(text, ',', csv.Leniency { allow_lone_cr: true })
 }
+
+fn read_header(edit reader: csv.Reader) -> Bool { reader.next() and reader.row == header }
 
 fn parse_text(text: Str) -> List<Row> {
   var reader = csv.reader(text, ','), rows = List<Row>()
-  if not reader.next() or reader.row != header {
-    fail Malformed { line: reader.line, mistake: :header }
-  }
+  if not read_header(edit reader) { fail Malformed { line: reader.line, mistake: :header } }
 
   while reader.next() {
     row = parse_row(reader.row) catch mistake { fail Malformed { line: reader.line, mistake } }
@@ -181,11 +184,16 @@ fn parse_folder(cell: Str) -> Identity? {
   Identity { device: try device.to_int(), inode: try inode.to_int(), born: try born?.to_int() }
 }
 
-pub data InsideDesk { path: Text }
+pub table Obstacle | message: LogLine {
+  inside_desk      | "is inside the desk"
+  not_a_roll       | "isn't a roll"
+}
 
-pub InsideDesk is Shown {
+pub data Refused { path: Text, obstacle: Obstacle }
+
+pub Refused is Shown {
   fn text(self) -> LogLine {
-    "the roll can't be saved to {@path}, which is inside the desk"
+    "the roll can't be saved to {@path}, which {@obstacle.message}"
   }
 }
 
@@ -194,9 +202,35 @@ pub fn save(path: Path, rows: [Row], top: Path) {
 
   // A save follows a link, even to a file that doesn't exist yet.
   target = file_details.resolve_link(path)
-  if desk.holds(top, target) { fail InsideDesk { path: path.display() } }
+  if desk.holds(top, target) {
+    fail Refused { path: path.display(), obstacle: :inside_desk }
+  }
+
+  if not may_replace(target) { fail Refused { path: path.display(), obstacle: :not_a_roll } }
 
   // A signal would leave the temporary file behind. And `io.save` would write to a device in place,
   // which `save_with` refuses.
   sockets.ignore_signals([:int, :term, :hup], () => io.save_with(target, add => add(contents)))
+}
+
+const longest_header = "\u{feff}\"case\",\"stage\",\"folder\""
+
+// Whether a save would destroy nothing but an empty file or a roll, which may be damaged.
+pub fn may_replace(path: Path) -> Bool {
+  file = file_details.open_regular_file(path) catch e {
+    // `save_with` refuses a folder, a pipe and every device but /dev/null.
+    if e.reason is :missing | :is_folder | :not_file { return true }
+    fail e
+  }
+
+  // The file may be huge, and any number of blank lines may come before a header.
+  var start = List<u8>(), at: Size = 0, text_size = 0
+  while text_size <= longest_header.size and file.next_at(edit at) is some(chunk) {
+    start.extend(chunk)
+    text_size += chunk.count(byte => byte is not '\r' | '\n')
+  }
+
+  text = csv_text(start)
+  var reader = csv.reader(text, ',')
+  start.is_empty() or (read_header(edit reader) catch _ { false })
 }
