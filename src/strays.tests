@@ -2,17 +2,13 @@ import system { FakeDisk }
 import unix { FileIdentity, FileInfo }
 import ./busy_desk { stages_of }
 import ./roll { Row }
+import ./staff { Deed, Staff, add_folders, identity_at }
 
 with Fs, Disk, FileInfo, FileControl = FakeDisk.new()
 
-fn add_folders(paths: [Str]) {
-  top = io.Folder.open_or_create("desk")
-  for path in paths { top.make_folders(path) }
-}
-
 fn find_bo(folder: Identity? = none) -> Stray? {
   gone = roll.cases([Row { name: "bo", stage: "received", folder }])
-  find("desk", stages_of("received"), gone)[0]
+  find("desk", stages_of("received -> screened <-> offered"), gone)[0]
 }
 
 test "the first path in byte order is shown, however deep it is" {
@@ -72,4 +68,26 @@ test "a folder is only left unlisted on a disk that's been seen to count subfold
   expect may_have_subfolders(Metadata { ..leaf, links: each(1, 3) }, top)
   expect may_have_subfolders(Metadata { ..leaf, device: top.device + 1 }, top)
   expect may_have_subfolders(leaf, Metadata { ..top, links: each(1, 2) })
+}
+
+// Returns what's found, and how many turns staff had.
+fn find_bo_during(script: [(Int, Deed)], folder: Identity? = none) -> (Stray?, Int) {
+  var staff = Staff(script)
+  found = with FileInfo = edit staff { find_bo(folder) }
+  (found, staff.turns)
+}
+
+test "bo is found if cy moves forward or back, at any moment" {
+  add_folders(["received/ada/papers", "screened/cy/bo", "offered"])
+  stage = each("offered", "received")
+  folder = each(none, some(identity_at("screened/cy/bo")))
+  turn = each(0..find_bo_during([], folder).1)
+  (found, _) = find_bo_during([(turn, :move("screened/cy", "{stage}/cy"))], folder)
+  expect found?.path == "screened/cy/bo" or found?.path == "{stage}/cy/bo"
+}
+
+test "bo is found past another case's deep folders, while a third case moves" {
+  add_folders(["received/ada", "screened/al" + "/old".repeat(70), "screened/cy/bo", "offered"])
+  turn = find_bo_during([]).1 * each(0..20) / 20
+  expect find_bo_during([(turn, :move("received/ada", "screened/ada"))]).0?.path == "screened/cy/bo"
 }
