@@ -6,9 +6,12 @@ import ./staff { Deed, Staff, add_folders, identity_at }
 
 with Fs, Disk, FileInfo, FileControl = FakeDisk.new()
 
+// They aren't in byte order.
+const stage_names: List<Text> = ["received", "screened", "offered", "hired"]
+
 fn find_bo(folder: Identity? = none) -> Stray? {
   gone = roll.cases([Row { name: "bo", stage: "received", folder }])
-  find("desk", stages_of("received -> screened <-> offered"), gone)[0]
+  find("desk", stages_of(stage_names.join(" -> ")), gone)[0]
 }
 
 test "the first path in byte order is shown, however deep it is" {
@@ -90,4 +93,92 @@ test "bo is found past another case's deep folders, while a third case moves" {
   add_folders(["received/ada", "screened/al" + "/old".repeat(70), "screened/cy/bo", "offered"])
   turn = find_bo_during([]).1 * each(0..20) / 20
   expect find_bo_during([(turn, :move("received/ada", "screened/ada"))]).0?.path == "screened/cy/bo"
+}
+
+type StageNumber = Int where 0 <= it <= 3
+type Name = al | cy | di
+data Spot { stage: StageNumber, name: Name }
+
+fn Spot.path(self) -> Text { "{stage_names[@stage]}/{@name.name}" }
+
+// bo is in the first of three cases. `work` makes or deletes a folder on the way to it.
+type Chore = drag_host(to: Spot) | drag_other(is_last: Bool, to: Spot) | delete_last | work
+type Pause = Int where 0 <= it <= 12
+
+data Day { script: List<(Int, Deed)> = [], host_paths: List<Text> }
+
+// It leaves out what's impossible, and lets the host move back or be renamed just once.
+fn day_of(take spots: List<Spot>, start: Int, chores: [(Pause, Chore)]) -> Day {
+  var day = Day { host_paths: [spots[0].path()] }, turn = start
+  var has_dodged = false, has_draft = false
+  for (pause, chore) in chores {
+    turn += pause
+    match chore {
+      :drag_host(to) => {
+        is_dodge = to.stage <= spots[0].stage
+        if spots.has(to) or (is_dodge and has_dodged) { continue }
+        if is_dodge { has_dodged = true }
+        day.script.push((turn, :move(replace(edit spots[0], to).path(), to.path())))
+        day.host_paths.push(to.path())
+      }
+      :drag_other(is_last, to) => {
+        if spots.has(to) { continue }
+        at = if is_last { spots.size - 1 } else { 1 }
+        day.script.push((turn, :move(replace(edit spots[at], to).path(), to.path())))
+      }
+      :delete_last => if spots.size == 3 {
+        path = spots.remove(2).path()
+        day.script.extend([(turn, :delete("{path}/papers")), (turn, :delete(path))])
+      }
+      :work => {
+        draft = "{spots[0].path()}/papers/draft"
+        day.script.push((turn, if has_draft { :delete(draft) } else { :make(draft) }))
+        has_draft = not has_draft
+      }
+    }
+  }
+
+  day
+}
+
+test "a case inside one that moves forward, or back once, is found, whatever else goes on" (
+  stages: [StageNumber; 3],
+  chores: List<(Pause, Chore)>,
+  is_known_by_name: Bool,
+) {
+  spots: List<Spot> = [
+    Spot { stage: stages[0], name: :cy },
+    Spot { stage: stages[1], name: :al },
+    Spot { stage: stages[2], name: :di },
+  ]
+  bo = "{spots[0].path()}/papers/bo"
+  add_folders(
+    (stage_names + spots.map(spot => "{spot.path()}/papers") + [bo]).map(path => path[..])
+  )
+  folder = if is_known_by_name { none } else { some(identity_at(bo)) }
+
+  day = day_of(spots, find_bo_during([], folder).1 * each(0..8) / 8, chores)
+  (found, _) = find_bo_during(day.script, folder)
+  expect day.host_paths.any(
+    host => found == Stray { path: "{host}/papers/bo", is_inside_a_case: true }
+  )
+}
+
+test "bo is found beyond deep folders, on a desk that's never still for a moment" {
+  deep = "/old".repeat(70)
+  bo = each("screened/cy/papers/z/bo", "screened/cy/papers{deep}/bo")
+  add_folders(["received/al/papers", "screened/cy/papers{deep}", bo, "offered", "hired"])
+
+  var script = List<(Int, Deed)>()
+  for turn in 0..3000 by 2 {
+    script.extend([
+      (turn, :move("received/al", "screened/al")),
+      (turn, :make("screened/cy/papers/draft")),
+      (turn + 1, :move("screened/al", "received/al")),
+      (turn + 1, :delete("screened/cy/papers/draft")),
+    ])
+  }
+
+  (found, turns) = find_bo_during(script)
+  expect found?.path == bo and turns < 3000
 }
