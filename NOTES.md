@@ -15,6 +15,7 @@ None.
 9. A subtotal comes from the same survey as the rows above it.
 10. Asking for a subtotal changes no other number in the report, and nothing in the roll.
 11. Saving never destroys a file that isn't a roll.
+12. A lost case that stays inside a case which only moves forward, and that a quiet search would find, is always found.
 
 ## Other rules
 - Two different folders are the same case just if they have exactly the same name.

@@ -1,6 +1,5 @@
 // Looks throughout the desk for cases that are gone.
 import file_details
-import file_trees { WalkEntry }
 import io
 import system
 import unix { Metadata }
@@ -8,6 +7,7 @@ import ./census { Identity }
 import ./desk
 import ./plan { Stage }
 import ./roll { Case }
+import ./walk
 
 // Where a gone case's folder is, from the top of the desk.
 pub data Stray { path: Text, is_inside_a_case: Bool }
@@ -19,7 +19,7 @@ type Clue = folder(Identity) | name(Text)
 pub fn find(top: Path, stages: [Stage], gone: [Case]) -> List<Stray?> {
   if gone.is_empty() { return [] }
 
-  paths = first_paths(top, Set.of(gone.flat_map(clues_to)))
+  paths = first_paths(top, stages, Set.of(gone.flat_map(clues_to)))
   stage_names = Set.of(stages.map(stage => stage.name))
   gone.map(case => {
     path = system.decode_file_name(try clues_to(case).filter_map(clue => paths.get(clue)).min())
@@ -37,8 +37,7 @@ fn is_inside_a_case(path: Str, stage_names: Set<Text>) -> Bool {
   stage_names.has(stage) and not folder.starts_with(".")
 }
 
-// The walk's own order won't do, since it reaches `a/x` before `a b/x`.
-fn first_paths(top: Path, sought: Set<Clue>) -> Map<Clue, List<u8>> {
+fn first_paths(top: Path, stages: [Stage], sought: Set<Clue>) -> Map<Clue, List<u8>> {
   var inodes = Set<Int>(), paths = Map<Clue, List<u8>>()
   for clue in sought {
     if clue is :folder(identity) { inodes.add(identity.inode) }
@@ -46,31 +45,29 @@ fn first_paths(top: Path, sought: Set<Clue>) -> Map<Clue, List<u8>> {
 
   top_folder = io.Folder.open_to_read(top)
   top_metadata = file_details.metadata_of(top_folder)
-  file_trees.walk_in(top_folder, entry => {
-    if entry.event is not :found(:folder) { return :skip }
-    metadata = file_trees.metadata_of(entry) else return :skip
-
+  walk.through(top_folder, stages, entry => {
     // It takes several system calls to read a birth time. What can't be read is skipped.
-    var clues: List<Clue> = [:name(system.decode_file_name(entry.name))]
-    if inodes.has(metadata.inode) {
+    var clues: List<Clue> = [:name(entry.name)]
+    if inodes.has(entry.metadata.inode) {
       folder = identify(entry, top_metadata.device) catch _ { none }
       if folder is some(identity) { clues.push(:folder(identity)) }
     }
 
     for clue in clues {
       if not sought.has(clue) { continue }
-      edit first = paths.get_or_insert(clue, entry.relative_path)
-      if entry.relative_path < first { first = entry.relative_path }
+      path = system.raw_name_bytes("{entry.parent_path}{entry.name}")
+      edit first = paths.get_or_insert(clue, path)
+      if path < first { first = path }
     }
 
-    if may_have_subfolders(metadata, top_metadata) { :enter } else { :skip }
+    may_have_subfolders(entry.metadata, top_metadata)
   })
 
   paths
 }
 
-fn identify(entry: WalkEntry, desk_device: Int) -> Identity? {
-  folder = try file_trees.open_entry(entry)
+fn identify(entry: walk.Entry, desk_device: Int) -> Identity? {
+  folder = entry.parent.subfolder(entry.name)
   identity = desk.identity_of(folder.handle, file_details.metadata_of(folder))
   roll.lasting_identity(identity, desk_device)
 }
