@@ -1,4 +1,5 @@
 import system { FakeDisk }
+import tasks
 import unix { FileIdentity, FileInfo }
 import ./busy_desk { stages_of }
 import ./roll { Row }
@@ -75,6 +76,7 @@ test "a folder is only left unlisted on a disk that's been seen to count subfold
 
 // Returns what's found, and how many turns staff had.
 fn find_bo_during(script: [(Int, Deed)], folder: Identity? = none) -> (Stray?, Int) {
+  _ = tasks.sleep(1m)  // So that nothing has only just been changed.
   var staff = Staff(script)
   found = with FileInfo = edit staff { find_bo(folder) }
   (found, staff.turns)
@@ -93,6 +95,29 @@ test "bo is found past another case's deep folders, while a third case moves" {
   add_folders(["received/ada", "screened/al" + "/old".repeat(70), "screened/cy/bo", "offered"])
   turn = find_bo_during([]).1 * each(0..20) / 20
   expect find_bo_during([(turn, :move("received/ada", "screened/ada"))]).0?.path == "screened/cy/bo"
+}
+
+test "bo is found if it's moved once inside cy, or a folder that it's in is, while cy moves on" {
+  add_folders(["received", "offered", "hired"])
+  add_folders(
+    ["a", "b/c", "m/papers/bo", "y/z", "z"].map(path => "screened/cy/{path}").map(path => path[..])
+  )
+  (from, to, path) = each(
+    ("m/papers/bo", "a/bo", "a/bo"),
+    ("m/papers/bo", "b/c/bo", "b/c/bo"),
+    ("m/papers/bo", "y/bo", "y/bo"),
+    ("m/papers/bo", "bo", "bo"),
+    ("m/papers", "z/papers", "z/papers/bo"),
+    ("m", "n", "n/papers/bo"),
+  )
+
+  folder = each(none, some(identity_at("screened/cy/m/papers/bo")))
+  turn = each(0..find_bo_during([], folder).1)
+  var script: List<(Int, Deed)> = [(turn, :move("screened/cy/{from}", "screened/cy/{to}"))]
+  if each(false, true) { script.push((turn, :move("screened/cy", "offered/cy"))) }
+
+  found = find_bo_during(script, folder).0?.path else ""
+  expect found.ends_with("/cy/m/papers/bo") or found.ends_with("/cy/{path}")
 }
 
 type StageNumber = Int where 0 <= it <= 3
