@@ -21,6 +21,10 @@ pub port Desk {
 // can put that time back. The device and inode show that the stage itself has been replaced.
 pub data Stamp { device: Int, inode: Int, changed: FileTime }
 
+pub fn stamp_of(folder: Metadata) -> Stamp {
+  Stamp { device: folder.device, inode: folder.inode, changed: folder.changed }
+}
+
 // How long further changes may go on getting this same stamp. The kernel's coarsest clock ticks
 // every 10 ms, and a disk that keeps whole seconds may round to two of them, as FAT does.
 pub fn Stamp.blind_time(self) -> Duration {
@@ -63,10 +67,7 @@ pub OnDisk is Desk {
 
   fn find(edit self, stage: Str, name: Str) -> Identity? { @identify(@top.subfolder(stage), name) }
 
-  fn stamp(self, stage: Str) -> Stamp {
-    metadata = file_details.metadata_of(@top.subfolder(stage))
-    Stamp { device: metadata.device, inode: metadata.inode, changed: metadata.changed }
-  }
+  fn stamp(self, stage: Str) -> Stamp { stamp_of(file_details.metadata_of(@top.subfolder(stage))) }
 }
 
 // A folder keeps its identity when the user gains or loses the right to read its birth time.
