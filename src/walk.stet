@@ -5,7 +5,7 @@
 import file_details
 import io
 import unix { FileInfo, Metadata }
-import ./desk
+import ./desk { Stamp }
 import ./plan { Stage }
 
 // `parent_path` is from the top of the desk, and is empty or ends with a slash.
@@ -14,7 +14,10 @@ pub data Entry { parent: read io.Folder, parent_path: Str, name: Str, metadata: 
 type Walk {
   started: Moment,
   doubts: Int = 0,  // how often it has met a folder that has changed or gone since then
-  walked: Set<(Int, Int)> = Set(),  // the cases that raised none, by device and inode
+
+  // These were walked without raising a doubt.
+  still_cases: Set<(Int, Int)> = Set(),  // by device and inode
+  still_stages: List<Stamp> = [],
 }
 
 data Subfolder { name: Text, device: Int, inode: Int }
@@ -41,10 +44,18 @@ pub fn through(top: io.Folder, stages: [Stage], visit: fn(Entry) -> Bool) {
 fn Walk.go_round(edit self, top: io.Folder, stages: [Stage], visit: fn(Entry) -> Bool) {
   for stage in stages {
     folder = @open(top, stage.name) else continue
+    earlier_doubts = @doubts
+    stamp = @stamp(folder)
+
+    // As in a revisit, a stamp isn't trusted where a move back is to be expected.
+    if not stage.can_hide and @still_stages.any(still => still == stamp) { continue }
+
     for case in @list(folder, "{stage.name}/", visit) {
-      if @walked.has((case.device, case.inode)) { continue }
+      if @still_cases.has((case.device, case.inode)) { continue }
       @walk_case(folder, case.name, "{stage.name}/{case.name}/", visit)
     }
+
+    if @doubts == earlier_doubts and stamp is some(still) { @still_stages.push(still) }
   }
 }
 
@@ -54,8 +65,8 @@ fn Walk.walk_case(edit self, stage: io.Folder, name: Str, path: Str, visit: fn(E
   @descend(case, path, visit)
 
   // Another case may have taken the name since it was listed, so this asks which one was opened.
-  opened = @look_back_at(case) else return
-  if @doubts == earlier_doubts { @walked.add((opened.device, opened.inode)) }
+  opened = @stamp(case) else return
+  if @doubts == earlier_doubts { @still_cases.add((opened.device, opened.inode)) }
 }
 
 // Keeping every level open could use up the process's descriptors, and opening each folder by its
@@ -73,7 +84,7 @@ fn Walk.descend(edit self, base: io.Folder, base_path: Str, visit: fn(Entry) -> 
       @descend(folder, path, visit)
     }
 
-    _ = @look_back_at(folder)
+    _ = @stamp(folder)  // Something may have left it while it was being listed.
   }
 }
 
@@ -90,7 +101,7 @@ fn Walk.list(
   for name in names {
     metadata = (file_details.metadata_in(parent, name) catch _ { none }) else continue
     if metadata.kind is not :folder { continue }
-    @note_change_time(metadata)
+    @note_change(desk.stamp_of(metadata))
     if visit(Entry { parent, parent_path, name, metadata }) {
       wanted.push(Subfolder { name, device: metadata.device, inode: metadata.inode })
     }
@@ -106,15 +117,14 @@ fn Walk.open(edit self, parent: io.Folder, path: Str) -> io.Folder? {
   }
 }
 
-// Something may have left a folder while it was being listed.
-fn Walk.look_back_at(edit self, folder: io.Folder) -> Metadata? {
-  metadata = file_details.metadata_of(folder) catch _ { return none }
-  @note_change_time(metadata)
-  metadata
+fn Walk.stamp(edit self, folder: io.Folder) -> Stamp? {
+  stamp = desk.stamp_of(file_details.metadata_of(folder)) catch _ { return none }
+  @note_change(stamp)
+  stamp
 }
 
-fn Walk.note_change_time(edit self, folder: Metadata) {
-  if folder.changed.moment() + desk.stamp_of(folder).blind_time() >= @started { @doubts += 1 }
+fn Walk.note_change(edit self, stamp: Stamp) {
+  if stamp.changed.moment() + stamp.blind_time() >= @started { @doubts += 1 }
 }
 
 // `read_folder` would open the folder again, which slows the whole walk. So would the disk's order.
