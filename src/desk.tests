@@ -4,6 +4,7 @@ import system { FakeDisk }
 import tasks
 import unix { FileIdentity }
 import ./census { Census }
+import ./staff { Staff, add_folders }
 
 with Fs, Disk, FileInfo, FileControl = FakeDisk.new()
 
@@ -192,4 +193,20 @@ test "a folder of the desk is known for one when it's reached through another mo
   }
 
   expect holds_by_another_mount(desk.top, path) == is_inside
+}
+
+test "so is a case's folder, if the case moves at any moment" {
+  add_folders(["received", "screened/cy/papers", "offered"])
+  top = io.Folder.open_to_read("desk")
+  (turn, stage) = (each(0..=60), each("offered", "received"))
+  var staff = Staff([(turn, :move("screened/cy", "{stage}/cy"))])
+  with FileInfo = edit staff {
+    for mount in [1, 2] {
+      FileInfo.id_of.answer_next(:ok(FileIdentity { mount, created: none }))
+    }
+
+    expect holds_by_another_mount(top, "desk/screened/cy/papers/roll.csv")
+  }
+
+  if turn == 60 { expect io.exists("desk/screened/cy") }  // So no moment was left out.
 }

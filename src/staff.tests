@@ -46,8 +46,9 @@ pub Staff is FileInfo {
     @between_turns(() => FileInfo.read_names(folder, start))
   }
 
-  fn id_of(edit self, _f: OpenFile) -> FileInfo.id_of {
-    @between_turns(() => FileInfo.id_of.ok(FileIdentity { mount: 1, created: 100 }))
+  fn id_of(edit self, f: OpenFile) -> FileInfo.id_of {
+    mount = if @between_turns(() => FileInfo.id_of(f)) is :ok(id) { id.mount } else { 1 }
+    :ok(FileIdentity { mount, created: 100 })
   }
 }
 
