@@ -1,10 +1,11 @@
 // The one way that a survey looks at the desk, and its provider for a real folder.
 import file_details
-import file_trees
 import io
 import system { FileTime, OpenFile }
 import unix { FileInfo, Metadata }
 import ./census { Identity, Sighting }
+import ./plan { Stage }
+import ./walk
 
 pub port Desk {
   // Returns a stage's case folders, by name. A listing takes time, and a folder that arrives,
@@ -110,12 +111,12 @@ fn identify_unopened(stage: io.Folder, name: Str) -> Identity? {
 }
 
 // Whether a file at `path` would be inside the desk. Its last name mustn't be a link.
-pub fn holds(top: Path, path: Path) -> Bool {
-  io.is_within(path, top) or holds_by_another_mount(io.Folder.open_to_read(top), path)
+pub fn holds(top: Path, stages: [Stage], path: Path) -> Bool {
+  io.is_within(path, top) or holds_by_another_mount(io.Folder.open_to_read(top), stages, path)
 }
 
 // A folder that's mounted in a second place has a path there that says nothing of the desk.
-fn holds_by_another_mount(top: io.Folder, path: Path) -> Bool {
+fn holds_by_another_mount(top: io.Folder, stages: [Stage], path: Path) -> Bool {
   parent = match FileInfo.open_parent(path, :read) {
     :ok(handle) => handle
     :failed(reason) => fail io.error(path, reason)
@@ -125,12 +126,9 @@ fn holds_by_another_mount(top: io.Folder, path: Path) -> Bool {
   if sought.device != own.device or mount_of(parent) == mount_of(top.handle) { return false }
 
   var is_found = sought.inode == own.inode
-  file_trees.walk_in(top, entry => {
-    if entry.event is :found(:folder) and file_trees.metadata_of(entry) is some(folder) {
-      if folder.device == sought.device and folder.inode == sought.inode { is_found = true }
-    }
-
-    if is_found { :stop } else { :enter }
+  walk.through(top, stages, entry => {
+    if entry.metadata.is_same_file(sought) { is_found = true }
+    not is_found
   })
 
   is_found

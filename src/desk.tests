@@ -3,6 +3,7 @@ import io
 import system { FakeDisk }
 import tasks
 import unix { FileIdentity }
+import ./busy_desk { stages_of }
 import ./census { Census }
 import ./staff { Staff, add_folders }
 
@@ -153,11 +154,11 @@ test "a case that's locked and renamed between two sweeps counts once" {
   }
 }
 
-type Stage = a | b
+type StageName = a | b
 type Name = ada | bo
 
 // How a folder is when it's next looked at. If `is_new`, it has replaced one that had its inode.
-data Look { stage: Stage, name: Name, is_locked: Bool, is_new: Bool, is_by_name: Bool }
+data Look { stage: StageName, name: Name, is_locked: Bool, is_new: Bool, is_by_name: Bool }
 
 test "whatever is done to a folder, it keeps the identity that it was first seen with" (
   looks: List<Look>,
@@ -192,12 +193,12 @@ test "a folder of the desk is known for one when it's reached through another mo
     FileInfo.id_of.answer_next(:ok(FileIdentity { mount, created: none }))
   }
 
-  expect holds_by_another_mount(desk.top, path) == is_inside
+  expect holds_by_another_mount(desk.top, stages_of("a -> b"), path) == is_inside
 }
 
 test "so is a case's folder, if the case moves at any moment" {
   add_folders(["received", "screened/cy/papers", "offered"])
-  top = io.Folder.open_to_read("desk")
+  (top, stages) = (io.Folder.open_to_read("desk"), stages_of("received -> screened -> offered"))
   (turn, stage) = (each(0..=60), each("offered", "received"))
   var staff = Staff([(turn, :move("screened/cy", "{stage}/cy"))])
   with FileInfo = edit staff {
@@ -205,7 +206,7 @@ test "so is a case's folder, if the case moves at any moment" {
       FileInfo.id_of.answer_next(:ok(FileIdentity { mount, created: none }))
     }
 
-    expect holds_by_another_mount(top, "desk/screened/cy/papers/roll.csv")
+    expect holds_by_another_mount(top, stages, "desk/screened/cy/papers/roll.csv")
   }
 
   if turn == 60 { expect io.exists("desk/screened/cy") }  // So no moment was left out.

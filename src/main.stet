@@ -14,7 +14,7 @@ import ./workflow { Workflow }
 
 // Saving the roll is the only way in which any file is changed.
 claim never uses files except [files.read, io.save_with]
-claim before io.save_with(path, _, _) { last desk.holds(_, path) returned false }
+claim before io.save_with(path, _, _) { last desk.holds(_, _, path) returned false }
 claim before io.save_with(path, _, _) { last roll.may_replace(path) returned true }
 
 // Counts case folders while people move them between stages.
@@ -87,7 +87,7 @@ fn count(moves: Workflow, top: Path, options: Count) -> u8 {
   // A roll is only saved on request, outside this desk, and once the old one has been read.
   claim before io.save_with(path, _, _) {
     options.save is not none
-      and last desk.holds(top, path) returned false
+      and last desk.holds(top, _, path) returned false
       and (options.since is none or roll.parse returned _)
   }
 
@@ -96,7 +96,7 @@ fn count(moves: Workflow, top: Path, options: Count) -> u8 {
   claim before survey.run(_, _) { subtotals.parse returned _ }
 
   // The roll is that survey's, whatever the subtotals are.
-  claim before roll.save(_, rows, _) {
+  claim before roll.save(_, rows, _, _) {
     last plan.make(moves) returned stages
       and last survey.run(stages, options.sweeps) returned findings
       and last roll_of(stages, rolled, top) returned rows
@@ -128,7 +128,9 @@ fn count(moves: Workflow, top: Path, options: Count) -> u8 {
     }
 
     // This comes before the report, since there's none if the roll can't be saved.
-    if options.save is some(file) { roll.save(file.path(), roll_of(stages, findings, top), top) }
+    if options.save is some(file) {
+      roll.save(file.path(), roll_of(stages, findings, top), top, stages)
+    }
 
     io.write_stdout(text)
     if needs_attention { attention_needed } else { 0 }

@@ -197,12 +197,12 @@ pub Refused is Shown {
   }
 }
 
-pub fn save(path: Path, rows: [Row], top: Path) {
+pub fn save(path: Path, rows: [Row], top: Path, stages: [Stage]) {
   contents = encode(rows)
 
   // A save follows a link, even to a file that doesn't exist yet.
   target = file_details.resolve_link(path)
-  if desk.holds(top, target) {
+  if desk.holds(top, stages, target) {
     fail Refused { path: path.display(), obstacle: :inside_desk }
   }
 
