@@ -707,3 +707,31 @@ test "a disk error at any point doesn't get another file replaced" with scenario
     expect read_file("notes") == "Call bo."
   })
 }
+
+// bo was in received, and has been dropped into cy.
+fn with_bo_lost(scene: fn()) {
+  with_tool(() => {
+    add_cases(["received/ada", "screened/cy/bo", "offered/di"])
+    write_file("roll.csv", "{header}ada,received,\nbo,received,\ncy,screened,\ndi,offered,\n")
+    scene()
+  })
+}
+
+test "a search that may not open a case says so, and the roll is still saved" with scenarios {
+  with_bo_lost(() => {
+    file_details.chmod("desk/screened/cy", 0)
+    stdout = """
+      received  1
+      screened  1
+      offered   1
+      Total     3
+
+      Since the roll: 4 before, 0 arrived, 1 gone, 3 now
+        bo: gone from received, search incomplete
+
+      """
+    expect run_command("count moves desk --since roll.csv --save roll.csv")
+      == CommandResult { exit_code: 1, stdout }
+    expect read_file("roll.csv") == "{header}ada,received,\ncy,screened,\ndi,offered,\n"
+  })
+}
