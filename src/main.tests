@@ -735,3 +735,68 @@ test "a search that may not open a case says so, and the roll is still saved" wi
     expect read_file("roll.csv") == "{header}ada,received,\ncy,screened,\ndi,offered,\n"
   })
 }
+
+test "whichever call to the disk fails, bo is never called plainly gone" with scenarios {
+  with_bo_lost(() => {
+    calls_before_failure = each(0..=200)
+    main_host().edit_disk(disk => { disk.failing_calls = [calls_before_failure] })
+    result = run_command("count moves desk --since roll.csv")
+    main_host().edit_disk(disk => {
+      if calls_before_failure == 200 { expect disk.failing_calls.size == 1 }  // None was left out.
+      disk.failing_calls = []
+    })
+
+    if result.exit_code == 2 {
+      expect result.stdout == ""
+    } else {
+      expect result.exit_code == 1
+      expect result.stdout.ends_with("bo: gone from received, found at screened/cy/bo\n")
+        or result.stdout.ends_with("bo: gone from received, search incomplete\n")
+    }
+  })
+}
+
+table Rights | mode: Int {
+  full       | 0o700
+  list_only  | 0o400
+  enter_only | 0o100
+  locked     | 0
+}
+
+// Each comes before the one that it's in.
+const lockable: [Str; 7] = [
+  "screened/cy/papers/old", "screened/cy/papers", "screened/cy", "offered/di",
+  "received/.Trash", "archive/2026", "archive",
+]
+
+test "whatever is locked, a case is found, or plainly gone just if nothing could hide it" (
+  locks: List<(Int, Rights)>,
+) with scenarios {
+  with_tool(() => {
+    add_cases(lockable)
+    host = each(0..lockable.size)
+    bo = "{lockable[host]}/bo"
+    add_cases([bo])
+
+    var closed = Map<Text, Rights>()
+    for (at, rights) in locks { closed[lockable[at.floor_mod(lockable.size)]] = rights }
+    closed.retain((_, rights) => rights != :full)
+    top = io.Folder.open_to_edit("desk")
+    for path in lockable {
+      if closed.get(path) is some(rights) { file_details.set_metadata(top, path, rights.mode) }
+    }
+
+    // zed is nowhere. A folder without subfolders can't hide it.
+    folders = lockable.map(path => "{path}") + [bo]
+    may_hide = closed.any((path, _) => folders.any(folder => folder.starts_with("{path}/")))
+    is_hidden = closed.any((path, _) => bo.starts_with("{path}/"))
+    expected = """
+      Since the roll: 4 before, 0 arrived, 2 gone, 2 now
+        bo: gone from received, {if is_hidden { "search incomplete" } else { "found at {bo}" }}
+        zed: gone from offered{if may_hide { ", search incomplete" } else { "" }}
+
+      """
+    expect since("bo,received,\ncy,screened,\ndi,offered,\nzed,offered,\n")
+      == (Int(may_hide or host < 4), expected)
+  })
+}
