@@ -16,6 +16,7 @@ None.
 10. Asking for a subtotal changes no other number in the report, and nothing in the roll.
 11. Saving never destroys a file that isn't a roll.
 12. A lost case that stays inside a case which only moves forward, and that a quiet search would find, is always found.
+13. A gone case is never reported as plainly gone if a folder that might hide it couldn't be read.
 
 ## Other rules
 - Two different folders are the same case just if they have exactly the same name.
@@ -41,6 +42,7 @@ None.
 - A save leaves a file that it can't read untouched, and exits with 2. A file of only blank lines isn't empty, and isn't a roll.
 - The roll is saved before the report is printed, so it stays saved if printing fails.
 - Only a folder can be a gone case. One that's known by name is found at any folder of that name, even a stage or a counted case.
+- A folder whose link count says that it has no subfolders can't hide a case. If it's locked, it only makes the search incomplete for a gone case that had its device and inode.
 - The folder of a case that has left isn't "another case's folder". If cy and bo are both gone, and are found at `archive/cy` and `archive/cy/bo`, both paths are shown, but they don't make the exit code 1.
 - A case that's renamed, and that the later survey may not open, isn't "only renamed", so rule 8 doesn't cover it. It's gone and arrived, since by its inode alone it could be a new case in a deleted one's place.
 - A subtotal counts cases, each once at most, and doesn't add up its stages' ranges. A case is certain there if every stage that it counts toward is listed, and widens the range if only some are.

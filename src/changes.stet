@@ -1,17 +1,16 @@
 // Works out what has happened to each case since a roll was saved.
-import io
 import system
 import ./pairing
 import ./roll { Case, Row }
 import ./routes { Routes }
-import ./strays { Stray }
+import ./strays { Outcome }
 
 pub data Comparison { before: Size, arrived: Size, gone: Size, now: Size, changes: List<Change> }
 
 pub data Change { name: Text, event: Event }
 
 pub type Event =
-  | gone(from: List<Text>, found: Stray?)
+  | gone(from: List<Text>, search: Outcome)
   | arrived(stages: List<Text>)
   | paired(renamed_from: Text?, move: Move?)
 
@@ -23,7 +22,7 @@ pub fn compare(
   old_rows: [Row],
   new_rows: [Row],
   take routes: Routes,
-  locate: fn([Case]) -> List<Stray?> fails io.Error,
+  locate: fn([Case]) -> List<Outcome>,
 ) -> Comparison {
   // The books balance, and each name on a roll counts once.
   claim if succeeds { result.before + result.arrived - result.gone == result.now }
@@ -40,9 +39,9 @@ pub fn compare(
 
   var changes = List<Change>()
   gone = paired.gone.map(at => before[at])
-  found = locate(gone)
+  outcomes = locate(gone)
   for at, case in gone {
-    changes.push(Change { name: case.name, event: :gone(stages_of(case, routes), found[at]) })
+    changes.push(Change { name: case.name, event: :gone(stages_of(case, routes), outcomes[at]) })
   }
 
   for at in paired.arrived {
@@ -83,7 +82,9 @@ fn move_between(from: [Text], to: [Text], edit routes: Routes) -> Move? {
 
 pub fn Comparison.needs_attention(self) -> Bool {
   @changes.any(change => match change.event {
-    :gone(_, found) => found is some(stray) and stray.is_inside_a_case
+    :gone(_, :found(stray)) => stray.is_inside_a_case
+    :gone(_, :nowhere) => false
+    :gone(_, :incomplete) => true
     :arrived(_) => false
     :paired(_, move) => move is some(made) and not made.is_allowed
   })

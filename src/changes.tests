@@ -9,7 +9,7 @@ fn row(name: Str, stage: Str, inode: Int) -> Row {
 
 fn compared(before: [Row], now: [Row]) -> Comparison {
   moves = workflow.parse("received -> hired")
-  compare(before, now, Routes(moves, plan.make(moves)), gone => gone.map(_ => none))
+  compare(before, now, Routes(moves, plan.make(moves)), gone => gone.map(_ => :nowhere))
 }
 
 fn lines_of(comparison: Comparison) -> List<Text> {

@@ -84,7 +84,7 @@ fn OnDisk.identify(edit self, stage: io.Folder, name: Str) -> Identity? {
 // the identity is of the same one, even if that moves meanwhile.
 fn read_identity(stage: io.Folder, name: Str) -> Identity? {
   folder = stage.subfolder(name) catch e {
-    if e.reason is :missing | :not_folder | :link { return none }
+    if means_gone(e) { return none }
     if e.reason is :denied { return identify_unopened(stage, name) }
     fail e
   }
@@ -92,6 +92,9 @@ fn read_identity(stage: io.Folder, name: Str) -> Identity? {
   metadata = file_details.metadata_of(folder)
   identity_of(folder.handle, metadata) catch reason { fail stage.error(name, reason) }
 }
+
+// Whether the failure only says that no folder has that name any more.
+pub fn means_gone(failure: io.Error) -> Bool { failure.reason is :missing | :not_folder | :link }
 
 pub fn identity_of(folder: OpenFile, metadata: Metadata) -> Identity {
   born = match FileInfo.id_of(folder) {
@@ -126,7 +129,9 @@ fn holds_by_another_mount(top: io.Folder, stages: [Stage], path: Path) -> Bool {
   if sought.device != own.device or mount_of(parent) == mount_of(top.handle) { return false }
 
   var is_found = sought.inode == own.inode
-  walk.through(top, stages, entry => {
+
+  // A desk may have locked cases, and those mustn't stop every save to another mount.
+  _ = walk.through(top, stages, entry => {
     if entry.metadata.is_same_file(sought) { is_found = true }
     not is_found
   })

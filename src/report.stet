@@ -103,9 +103,13 @@ pub fn of_comparison(comparison: Comparison) -> Text {
 fn event_text(event: Event) -> Text {
   var phrases = List<Text>()
   match event {
-    :gone(from, found) => {
+    :gone(from, search) => {
       phrases.push("gone from {either(from)}")
-      if found is some(stray) { phrases.push("found at {stray.path}") }
+      match search {
+        :found(stray) => phrases.push("found at {stray.path}")
+        :nowhere => {}
+        :incomplete => phrases.push("search incomplete")
+      }
     }
     :arrived(stages) => phrases.push("arrived in {either(stages)}")
     :paired(renamed_from, move) => {

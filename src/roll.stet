@@ -17,10 +17,15 @@ pub data Row { name: Text, stage: Text, folder: Identity? }
 const header: List<Text> = ["case", "stage", "folder"]
 
 // What a folder is known by from one survey to the next. An inode alone may be another folder's by
-// then. And a disk may get another number each time it's mounted, so the desk's own is always 0.
+// then.
 pub fn lasting_identity(identity: Identity, desk_device: Int) -> Identity? {
   if identity.born is none { return none }
-  if identity.device == desk_device { Identity { ..identity, device: 0 } } else { identity }
+  Identity { ..identity, device: lasting_device(identity.device, desk_device) }
+}
+
+// A disk may get another number each time it's mounted, so the desk's own is always 0.
+pub fn lasting_device(device: Int, desk_device: Int) -> Int {
+  if device == desk_device { 0 } else { device }
 }
 
 // Returns the rows by name, and then in the plan's order.

@@ -12,19 +12,36 @@ import ./walk
 // Where a gone case's folder is, from the top of the desk.
 pub data Stray { path: Text, is_inside_a_case: Bool }
 
+// It's `incomplete` if a folder that might be or hold the case couldn't be opened or read.
+pub type Outcome = found(Stray) | nowhere | incomplete
+
 // What a gone case's folder is known by.
 type Clue = folder(Identity) | name(Text)
 
-// Returns each case's first path in byte order, if it has any.
-pub fn find(top: Path, stages: [Stage], gone: [Case]) -> List<Stray?> {
+data Findings {
+  paths: Map<Clue, List<u8>> = Map(),     // the first of each in byte order
+  unidentified: Set<(Int, Int)> = Set(),  // the lasting device and inode of what couldn't be read
+  is_complete: Bool = false,
+}
+
+// A case that's found has its first path in byte order.
+pub fn find(top: Path, stages: [Stage], gone: [Case]) -> List<Outcome> {
   if gone.is_empty() { return [] }
 
-  paths = first_paths(top, stages, Set.of(gone.flat_map(clues_to)))
+  findings = search(top, stages, Set.of(gone.flat_map(clues_to))) catch _ { Findings {} }
   stage_names = Set.of(stages.map(stage => stage.name))
-  gone.map(case => {
-    path = system.decode_file_name(try clues_to(case).filter_map(clue => paths.get(clue)).min())
-    Stray { path, is_inside_a_case: is_inside_a_case(path, stage_names) }
-  })
+  gone.map(case => findings.outcome(clues_to(case), stage_names))
+}
+
+fn Findings.outcome(self, clues: [Clue], stage_names: Set<Text>) -> Outcome {
+  if clues.filter_map(clue => @paths.get(clue)).min() is some(first) {
+    path = system.decode_file_name(first)
+    return :found(Stray { path, is_inside_a_case: is_inside_a_case(path, stage_names) })
+  }
+
+  may_be_unidentified =
+    clues.any(clue => clue is :folder(folder) and @unidentified.has((folder.device, folder.inode)))
+  if @is_complete and not may_be_unidentified { :nowhere } else { :incomplete }
 }
 
 fn clues_to(case: Case) -> List<Clue> {
@@ -37,19 +54,25 @@ fn is_inside_a_case(path: Str, stage_names: Set<Text>) -> Bool {
   stage_names.has(stage) and not folder.starts_with(".")
 }
 
-fn first_paths(top: Path, stages: [Stage], sought: Set<Clue>) -> Map<Clue, List<u8>> {
-  var inodes = Set<Int>(), paths = Map<Clue, List<u8>>()
+// It only fails if the desk itself can't be opened.
+fn search(top: Path, stages: [Stage], sought: Set<Clue>) -> Findings {
+  var inodes = Set<Int>(), paths = Map<Clue, List<u8>>(), unidentified = Set<(Int, Int)>()
   for clue in sought {
     if clue is :folder(identity) { inodes.add(identity.inode) }
   }
 
   top_folder = io.Folder.open_to_read(top)
   top_metadata = file_details.metadata_of(top_folder)
-  walk.through(top_folder, stages, entry => {
-    // It takes several system calls to read a birth time. What can't be read is skipped.
+  is_complete = walk.through(top_folder, stages, entry => {
+    // It takes several system calls to read a birth time.
     var clues: List<Clue> = [:name(entry.name)]
     if inodes.has(entry.metadata.inode) {
-      folder = identify(entry, top_metadata.device) catch _ { none }
+      folder = identify(entry, top_metadata.device) catch e {
+        device = roll.lasting_device(entry.metadata.device, top_metadata.device)
+        if not desk.means_gone(e) { unidentified.add((device, entry.metadata.inode)) }
+        none
+      }
+
       if folder is some(identity) { clues.push(:folder(identity)) }
     }
 
@@ -63,12 +86,16 @@ fn first_paths(top: Path, stages: [Stage], sought: Set<Clue>) -> Map<Clue, List<
     may_have_subfolders(entry.metadata, top_metadata)
   })
 
-  paths
+  Findings { paths, unidentified, is_complete }
 }
 
 fn identify(entry: walk.Entry, desk_device: Int) -> Identity? {
   folder = entry.parent.subfolder(entry.name)
-  identity = desk.identity_of(folder.handle, file_details.metadata_of(folder))
+  metadata = file_details.metadata_of(folder)
+  identity = desk.identity_of(folder.handle, metadata) catch reason {
+    fail folder.error("", reason)
+  }
+
   roll.lasting_identity(identity, desk_device)
 }
 

@@ -10,14 +10,18 @@ with Fs, Disk, FileInfo, FileControl = FakeDisk.new()
 // They aren't in byte order.
 const stage_names: List<Text> = ["received", "screened", "offered", "hired"]
 
-fn find_bo(folder: Identity? = none) -> Stray? {
+fn find_bo(folder: Identity? = none) -> Outcome {
   gone = roll.cases([Row { name: "bo", stage: "received", folder }])
   find("desk", stages_of(stage_names.join(" -> ")), gone)[0]
 }
 
+fn Outcome.path(self) -> Text? {
+  if self is :found(stray) { stray.path } else { none }
+}
+
 test "the first path in byte order is shown, however deep it is" {
   add_folders(["bo", "a/bo", "a b/c/d/bo", "a-b/bo"])
-  expect find_bo()?.path == "a b/c/d/bo"
+  expect find_bo().path() == "a b/c/d/bo"
 }
 
 test "a stray is only inside a case if that's a case in a stage" {
@@ -31,25 +35,28 @@ test "a stray is only inside a case if that's a case in a stage" {
   )
 
   add_folders([path])
-  expect find_bo() == Stray { path, is_inside_a_case }
+  expect find_bo() == :found(Stray { path, is_inside_a_case })
 }
 
-test "files, links and what can't be read are passed over" {
-  add_folders(["file", "link", "locked/bo"])
+test "files and links are passed over, and the search goes on past what can't be read" {
+  add_folders(["file", "link"])
   io.make_folders("outside/bo")
   io.save("desk/file/bo", "")
   file_details.make_symlink("../../outside", "desk/link/bo")
+  expect find_bo() is :nowhere
+
+  add_folders(["locked/bo"])
   file_details.chmod("desk/locked", each(0, 0o100))
-  expect find_bo() is none
+  expect find_bo() is :incomplete
 
   add_folders(["open/bo"])
-  expect find_bo()?.path == "open/bo"
+  expect find_bo().path() == "open/bo"
 }
 
 test "a locked folder is still found by its name" {
   add_folders(["archive/bo"])
   file_details.chmod("desk/archive/bo", 0)
-  expect find_bo()?.path == "archive/bo"
+  expect find_bo().path() == "archive/bo"
 }
 
 test "a case with an identity is known by that alone" {
@@ -57,11 +64,21 @@ test "a case with an identity is known by that alone" {
   stat = file_details.metadata_of(io.Folder.open_to_read("desk/z/renamed"))
   identity = Identity { device: 0, inode: stat.inode, born: 100 }
   FileInfo.id_of.answer_next(:ok(FileIdentity { mount: 1, created: 100 }))
-  expect find_bo(identity)?.path == "z/renamed"
+  expect find_bo(identity).path() == "z/renamed"
 
   // This is a new folder, which was given bo's inode.
   FileInfo.id_of.answer_next(:ok(FileIdentity { mount: 1, created: 200 }))
-  expect find_bo(identity) is none
+  expect find_bo(identity) is :nowhere
+}
+
+test "a locked folder without subfolders only leaves in doubt the case that has its inode" {
+  add_folders(["screened/cy/bo", "screened/cy/di"])
+  (bo, di) = (identity_at("screened/cy/bo"), identity_at("screened/cy/di"))
+  file_details.chmod("desk/screened/cy/bo", 0)
+  expect find_bo_during([], bo).0 is :incomplete
+  expect find_bo_during([], di).0.path() == "screened/cy/di"
+  expect find_bo_during([], Identity { ..di, born: 99 }).0 is :nowhere
+  expect find_bo_during([], Identity { ..bo, device: 77 }).0 is :nowhere
 }
 
 test "a folder is only left unlisted on a disk that's been seen to count subfolders" {
@@ -75,7 +92,7 @@ test "a folder is only left unlisted on a disk that's been seen to count subfold
 }
 
 // Returns what's found, and how many turns staff had.
-fn find_bo_during(script: [(Int, Deed)], folder: Identity? = none) -> (Stray?, Int) {
+fn find_bo_during(script: [(Int, Deed)], folder: Identity? = none) -> (Outcome, Int) {
   _ = tasks.sleep(1m)  // So that nothing has only just been changed.
   var staff = Staff(script)
   found = with FileInfo = edit staff { find_bo(folder) }
@@ -88,20 +105,34 @@ test "bo is found if cy moves forward or back, at any moment" {
   folder = each(none, some(identity_at("screened/cy/bo")))
   turn = each(0..find_bo_during([], folder).1)
   (found, _) = find_bo_during([(turn, :move("screened/cy", "{stage}/cy"))], folder)
-  expect found?.path == "screened/cy/bo" or found?.path == "{stage}/cy/bo"
+  expect found.path() == "screened/cy/bo" or found.path() == "{stage}/cy/bo"
+}
+
+test "a folder that's moved or deleted, at any moment, doesn't make the search incomplete" {
+  add_folders(["received", "screened/cy/papers/new", "offered", "hired"])
+  deeds: List<Deed> = each(
+    [:move("screened/cy", "offered/cy")],
+    [:move("screened/cy/papers", "screened/cy/old")],
+    [:move("screened", "renamed")],
+    [:delete("screened/cy/papers/new"), :delete("screened/cy/papers"), :delete("screened/cy")],
+  )
+
+  // The folder has bo's inode, so that the search opens it too.
+  bo = Identity { ..identity_at("screened/cy/papers/new"), born: 99 }
+  turn = each(0..find_bo_during([], bo).1)
+  expect find_bo_during(deeds.map(deed => (turn, deed)), bo).0 is :nowhere
 }
 
 test "bo is found past another case's deep folders, while a third case moves" {
   add_folders(["received/ada", "screened/al" + "/old".repeat(70), "screened/cy/bo", "offered"])
   turn = find_bo_during([]).1 * each(0..20) / 20
-  expect find_bo_during([(turn, :move("received/ada", "screened/ada"))]).0?.path == "screened/cy/bo"
+  expect find_bo_during([(turn, :move("received/ada", "screened/ada"))]).0.path()
+    == "screened/cy/bo"
 }
 
 test "bo is found if it's moved once inside cy, or a folder that it's in is, while cy moves on" {
   add_folders(["received", "offered", "hired"])
-  add_folders(
-    ["a", "b/c", "m/papers/bo", "y/z", "z"].map(path => "screened/cy/{path}").map(path => path[..])
-  )
+  for path in ["a", "b/c", "m/papers/bo", "y/z", "z"] { add_folders(["screened/cy/{path}"]) }
   (from, to, path) = each(
     ("m/papers/bo", "a/bo", "a/bo"),
     ("m/papers/bo", "b/c/bo", "b/c/bo"),
@@ -116,7 +147,7 @@ test "bo is found if it's moved once inside cy, or a folder that it's in is, whi
   var script: List<(Int, Deed)> = [(turn, :move("screened/cy/{from}", "screened/cy/{to}"))]
   if each(false, true) { script.push((turn, :move("screened/cy", "offered/cy"))) }
 
-  found = find_bo_during(script, folder).0?.path else ""
+  found = find_bo_during(script, folder).0.path() else ""
   expect found.ends_with("/cy/m/papers/bo") or found.ends_with("/cy/{path}")
 }
 
@@ -177,15 +208,13 @@ test "a case inside one that moves forward, or back once, is found, whatever els
     Spot { stage: stages[2], name: :di },
   ]
   bo = "{spots[0].path()}/papers/bo"
-  add_folders(
-    (stage_names + spots.map(spot => "{spot.path()}/papers") + [bo]).map(path => path[..])
-  )
+  for path in stage_names + spots.map(spot => "{spot.path()}/papers") + [bo] { add_folders([path]) }
   folder = if is_known_by_name { none } else { some(identity_at(bo)) }
 
   day = day_of(spots, find_bo_during([], folder).1 * each(0..8) / 8, chores)
   (found, _) = find_bo_during(day.script, folder)
   expect day.host_paths.any(
-    host => found == Stray { path: "{host}/papers/bo", is_inside_a_case: true }
+    host => found == :found(Stray { path: "{host}/papers/bo", is_inside_a_case: true })
   )
 }
 
@@ -205,5 +234,5 @@ test "bo is found beyond deep folders, on a desk that's never still for a moment
   }
 
   (found, turns) = find_bo_during(script)
-  expect found?.path == bo and turns < 3000
+  expect found.path() == bo and turns < 3000
 }

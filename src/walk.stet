@@ -13,6 +13,7 @@ pub data Entry { parent: read io.Folder, parent_path: Str, name: Str, metadata: 
 
 type Walk {
   started: Moment,
+  is_complete: Bool = true,
   doubts: Int = 0,  // how often it has met a folder that has changed or gone since then
 
   // These were walked without raising a doubt.
@@ -22,12 +23,13 @@ type Walk {
 
 data Subfolder { name: Text, device: Int, inode: Int }
 
-// `visit` may be given a folder more than once, and says whether to look inside it.
+// `visit` may be given a folder more than once, and says whether to look inside it. The walk goes
+// on past a folder that it can't open or read, and then returns false.
 //
 // As in a sweep, a case that moves forward can't get behind a round of the stages, and one move
 // back can only dodge one round. So can one move inside a case, since a case that changed is walked
 // again. Once a case is open, its own moves make no difference.
-pub fn through(top: io.Folder, stages: [Stage], visit: fn(Entry) -> Bool) {
+pub fn through(top: io.Folder, stages: [Stage], visit: fn(Entry) -> Bool) -> Bool {
   var walk = Walk { started: Clock.now() }
   walk.go_round(top, stages, visit)
 
@@ -39,6 +41,7 @@ pub fn through(top: io.Folder, stages: [Stage], visit: fn(Entry) -> Bool) {
   }
 
   walk.go_round(top, stages, visit)
+  walk.is_complete
 }
 
 fn Walk.go_round(edit self, top: io.Folder, stages: [Stage], visit: fn(Entry) -> Bool) {
@@ -95,11 +98,11 @@ fn Walk.list(
   parent_path: Str,
   visit: fn(Entry) -> Bool,
 ) -> List<Subfolder> {
-  names = possible_folders(parent) catch _ { return [] }
+  names = @attempt(() => possible_folders(parent)) else return []
 
   var wanted = List<Subfolder>()
   for name in names {
-    metadata = (file_details.metadata_in(parent, name) catch _ { none }) else continue
+    some(some(metadata)) = @attempt(() => file_details.metadata_in(parent, name)) else continue
     if metadata.kind is not :folder { continue }
     @note_change(desk.stamp_of(metadata))
     if visit(Entry { parent, parent_path, name, metadata }) {
@@ -111,16 +114,21 @@ fn Walk.list(
 }
 
 fn Walk.open(edit self, parent: io.Folder, path: Str) -> io.Folder? {
-  parent.subfolder(path) catch _ {
-    @doubts += 1
-    none
-  }
+  @attempt(() => parent.subfolder(path))
 }
 
 fn Walk.stamp(edit self, folder: io.Folder) -> Stamp? {
-  stamp = desk.stamp_of(file_details.metadata_of(folder)) catch _ { return none }
+  stamp = desk.stamp_of(try @attempt(() => file_details.metadata_of(folder)))
   @note_change(stamp)
   stamp
+}
+
+// Every look at the disk goes through this, so that no failure is lost.
+fn Walk.attempt<T: Owned>(edit self, look: fn() -> T fails io.Error) -> T? {
+  some(look()) catch e {
+    if desk.means_gone(e) { @doubts += 1 } else { @is_complete = false }
+    none
+  }
 }
 
 fn Walk.note_change(edit self, stamp: Stamp) {

@@ -7,11 +7,12 @@ with Fs, Disk, FileInfo, FileControl = FakeDisk.new()
 
 fn visited(moves: Str) -> List<Text> {
   var paths = List<Text>()
-  through(io.Folder.open_to_read("desk"), stages_of(moves), entry => {
+  is_complete = through(io.Folder.open_to_read("desk"), stages_of(moves), entry => {
     paths.push("{entry.parent_path}{entry.name}")
     true
   })
 
+  expect is_complete
   paths
 }
 
