@@ -99,9 +99,9 @@ fn find_bo_during(script: [(Int, Deed)], folder: Identity? = none) -> (Outcome, 
   (found, staff.turns)
 }
 
-test "bo is found if cy moves forward or back, at any moment" {
-  add_folders(["received/ada/papers", "screened/cy/bo", "offered"])
-  stage = each("offered", "received")
+test "bo is found if cy moves forward, moves back or leaves, at any moment" {
+  add_folders(["received/ada/papers", "screened/cy/bo", "offered", "archive"])
+  stage = each("offered", "received", "archive")
   folder = each(none, some(identity_at("screened/cy/bo")))
   turn = each(0..find_bo_during([], folder).1)
   (found, _) = find_bo_during([(turn, :move("screened/cy", "{stage}/cy"))], folder)

@@ -41,3 +41,15 @@ Total          3
 Copied instead of moved:
   ada: received, offered
 END
+
+# Only the start of a file is read to see whether it's a roll, and a pipe isn't read at all.
+truncate -s 100G huge
+expect 2 count moves desk --save huge <<END
+headcount: the roll can't be saved to huge, which isn't a roll
+END
+rm huge
+
+mkfifo pipe
+expect 2 count moves desk --save pipe <<END
+headcount: "pipe": it's a pipe, a socket or a device that can't be used here
+END
