@@ -1,7 +1,7 @@
 # Notes
 
 ## Open questions
-None.
+- **Does a lost case "stay inside" another if it keeps being moved about in there?** Rule 12 could be read that way, but a search that has to end can be dodged by enough such moves. Here bo is still found after one move within cy, and more count as the "other movement" whose limit README.md gives.
 
 ## Rules that must always hold
 1. Each case adds exactly one to the total, however often it's seen, however many copies it has, and whoever may open it.
@@ -43,6 +43,7 @@ None.
 - The roll is saved before the report is printed, so it stays saved if printing fails.
 - Only a folder can be a gone case. One that's known by name is found at any folder of that name, even a stage or a counted case.
 - A folder whose link count says that it has no subfolders can't hide a case. If it's locked, it only makes the search incomplete for a gone case that had its device and inode.
+- If the desk itself can't be opened for the search, that's incomplete for every gone case.
 - The folder of a case that has left isn't "another case's folder". If cy and bo are both gone, and are found at `archive/cy` and `archive/cy/bo`, both paths are shown, but they don't make the exit code 1.
 - A case that's renamed, and that the later survey may not open, isn't "only renamed", so rule 8 doesn't cover it. It's gone and arrived, since by its inode alone it could be a new case in a deleted one's place.
 - A subtotal counts cases, each once at most, and doesn't add up its stages' ranges. A case is certain there if every stage that it counts toward is listed, and widens the range if only some are.

@@ -69,6 +69,8 @@ The usual report is followed by:
 
 Old and new cases are paired by folder and name, then by folder, and then by name. A gone case is looked for throughout the desk. The exit code is also 1 if one is found inside another case's folder, or if a case made a move that no chain of moves allows.
 
+If a gone case isn't found, and a folder that might be or hold it couldn't be opened or read, its line reads `bo: gone from received, search incomplete`, and the exit code is 1. `--save` still saves, so keep the old roll if you mean to look again.
+
 A roll is CSV with the header `case,stage,folder`, and a row for each folder and each stage that it counts toward. If you type one by hand, leave `folder` empty. It can't be saved inside the desk. A file that's already there is only replaced if it's empty or begins with a roll's header, even if later rows are damaged. If it's missing, malformed or can't be saved, the exit code is 2, and there's no report.
 
 ## How it counts
@@ -78,6 +80,7 @@ A roll is CSV with the header `case,stage,folder`, and a row for each folder and
 4. The desk has *settled* when two sweeps agree and no stage changed during the second. The counts are then those of one moment, and only copies cause ranges. If a folder that was seen earlier is no longer there, every stage is first listed once more, and that has to agree too.
 5. If it hasn't settled after 6 sweeps (`--sweeps N`), the report says so, and counts every case that any sweep saw. A case that was seen in several stages widens the ranges of those, and of the stages listed between them. If folders seem to share a name, every stage is listed once more, in case one has just taken over the other's.
 6. A name that had several folders is searched for twice more. Each search goes through the stages twice, so that one move back can't hide a folder. Only folders that both searches find are reported, since those existed together.
+7. The search for gone cases goes through the stages in a sweep's order, then the rest of the desk, and then the stages again. It holds each case open while it looks inside, so the case may move meanwhile. The second time, it only looks inside the cases that it missed, or whose folders have changed.
 
 ## Limits
 - **Shared names.** Folders are one case just if they have exactly the same name. So two applicants whose folders have one name count as one copied case, and a copy that was given another name, such as `ada (copy)`, is a case of its own.
@@ -85,8 +88,9 @@ A roll is CSV with the header `case,stage,folder`, and a row for each folder and
 - **Ranges when cases move back.** If the desk doesn't settle, the ranges cover where each case was seen. Those sightings were at different times, so there may be no one moment at which all the ranges held.
 - **Commas.** A stage with a comma in its name can't be listed in a subtotal.
 - **Cases without an identity on the roll** are only known by name, so one that's renamed is gone and arrived. That's so in a typed roll, on a disk without birth times, and for a folder that either survey wasn't allowed to open. A stage on another disk than the desk's also loses its identities if that disk's device number changes.
+- **Movement during the search.** Say that bo is lost inside cy. It's found however often cy moves forward, and whatever other cases do. It's also found if, besides that, one of these happens once: cy moves back, is renamed or leaves the stages, or bo or a folder around it is moved within cy. If there's more such movement, or bo or cy is moved into another case during the search, bo can be missed, and is then plainly gone. The path that's shown has cy where it was when it was opened.
 - **The search for gone cases** doesn't list a folder whose link count says that it has no subfolders, if the desk's disk keeps such counts. One that gets them wrong, as a union of disks may, can hide a "found at".
-- **Saving.** The old file is checked just before the new roll is written, so one that another program puts there during that write is still replaced. A `kill -9` or a power cut can leave a hidden temporary file beside the roll, which the next save removes. If the disk fails at the very last sync, the exit code is 2 with the new roll in place. Names are saved as they are, so a spreadsheet may take one that begins with `=` for a formula.
+- **Saving.** A second mount of a folder in the desk isn't recognized if that's below a folder that can't be read. The old file is checked just before the new roll is written, so one that another program puts there during that write is still replaced. A `kill -9` or a power cut can leave a hidden temporary file beside the roll, which the next save removes. If the disk fails at the very last sync, the exit code is 2 with the new roll in place. Names are saved as they are, so a spreadsheet may take one that begins with `=` for a formula.
 
 ## What's proved
 The proofs start from the moves and the subtotals as they were parsed, and from the disk's answers. They end at the rows that the report is made of. A case here means a name, as under "Shared names" above.
@@ -125,12 +129,15 @@ The next four rules are proved only of the step that makes the rows, counts them
 - That a folder keeps its identity when it's moved, renamed, locked or unlocked.
 - That ranges are no wider than step 5 says.
 - That the searches find a copy that moves forward, or back once, and that the folders which they report existed together. Where there's no birth time, that assumes that their inodes aren't reused between the searches.
+- That the search finds a lost case while folders move, as far as "Limits" says. For a move back, that relies on change times. For a move within a case, it also relies on the disk's clock agreeing with this machine's.
+- That a gone case's line says "search incomplete" if a folder that might hide it couldn't be read, and not for one that was moved or deleted.
+- That a file which isn't a roll, or can't be read, is never replaced.
 - That a path into the desk is refused, by way of links, `..` or a second mount. The mount is only imitated on the fake disk, and is only looked for on the desk's own disk.
 - That the roll is replaced whole or not at all, and that names and identities survive saving and reading.
 - Grouping a roll's rows into cases, the order in which they're paired, which moves are allowed, finding gone cases, and the lines and the exit code that report all that.
 - Reading the subtotals and refusing faulty ones, and that they don't change "Since the roll".
 - Reading the moves; reading listings, identities, birth times and change times from the disk; and the report's layout, including the text of its list of copies.
 
-Generated tests compare surveys with the full history of a fake desk. They draw its moves, with branches and moves back, what staff do, its clock's tick, and whether a listing catches folders that pass through. test/motion.py races the built program against processes that move and copy real folders. test/reused_inode.py checks birth times on a real disk, and is skipped if that keeps none or doesn't reuse inodes. test/roll.py follows real folders through forty days of renames, moves and losses.
+Generated tests compare surveys with the full history of a fake desk. They draw its moves, with branches and moves back, what staff do, its clock's tick, and whether a listing catches folders that pass through. test/motion.py races the built program against processes that move and copy real folders. test/reused_inode.py checks birth times on a real disk, and is skipped if that keeps none or doesn't reuse inodes. test/roll.py follows real folders through forty days of renames, moves and losses. The search is tried on the fake disk with a move between each two of its calls, with drawn days of moves, and with each call failing in turn. test/lost.py tries it on real folders that move or are locked.
 
-Disks that keep whole seconds, and change times that lag, are only tried on the fake desk, and folders that may not be opened only on the fake disk. It hasn't been tried on a network disk, whose cached listings may break the assumption above. On ext4, a quiet desk of a million cases took 9 seconds and 430 MB, and a hundred subtotals made no difference that could be measured. Comparing and saving it took 16 seconds and 900 MB, and finding a million gone cases took 11 seconds. With a million gone and another million arrived, it took 23 seconds and 1.2 GB. The search takes longer if cases have subfolders, since it has to list those cases.
+Disks that keep whole seconds, and change times that lag, are only tried on the fake desk. It hasn't been tried on a network disk, whose cached listings may break the assumption above. On ext4, a quiet desk of a million cases took 9 seconds and 430 MB, and a hundred subtotals made no difference that could be measured. Comparing and saving it took 16 seconds and 900 MB, and finding a million gone cases took 11 seconds. With a million gone and another million arrived, it took 23 seconds and 1.2 GB. The search takes longer if cases have subfolders, since it has to list those cases.
