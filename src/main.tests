@@ -654,6 +654,7 @@ data OldFile { has_bom: Bool, margin: Margin, ending: LineEnd, rest: List<u8>? }
 
 test "a file is replaced just if it's empty or begins with a roll's header" (file: OldFile)
     with scenarios {
+  set_time_limit(120s)
   with_tool(() => {
     add_cases(four_cases)
     first = each(FirstLine.all)
@@ -772,6 +773,7 @@ const lockable: [Str; 7] = [
 test "whatever is locked, a case is found, or plainly gone just if nothing could hide it" (
   locks: List<(Int, Rights)>,
 ) with scenarios {
+  set_time_limit(120s)
   with_tool(() => {
     add_cases(lockable)
     host = each(0..lockable.size)
