@@ -4,8 +4,6 @@ import io
 import system { FileTime, OpenFile }
 import unix { FileInfo, Metadata }
 import ./census { Identity, Sighting }
-import ./plan { Stage }
-import ./walk
 
 pub port Desk {
   // Returns a stage's case folders, by name. A listing takes time, and a folder that arrives,
@@ -111,34 +109,4 @@ fn identify_unopened(stage: io.Folder, name: Str) -> Identity? {
   stat = try stage.stat(name)
   if stat.kind is not :folder { return none }
   Identity { device: stat.device, inode: stat.inode, born: none }
-}
-
-// Whether a file at `path` would be inside the desk. Its last name mustn't be a link.
-pub fn holds(top: Path, stages: [Stage], path: Path) -> Bool {
-  io.is_within(path, top) or holds_by_another_mount(io.Folder.open_to_read(top), stages, path)
-}
-
-// A folder that's mounted in a second place has a path there that says nothing of the desk.
-fn holds_by_another_mount(top: io.Folder, stages: [Stage], path: Path) -> Bool {
-  parent = match FileInfo.open_parent(path, :read) {
-    :ok(handle) => handle
-    :failed(reason) => fail io.error(path, reason)
-  }
-
-  (sought, own) = (file_details.metadata_of(parent), file_details.metadata_of(top))
-  if sought.device != own.device or mount_of(parent) == mount_of(top.handle) { return false }
-
-  var is_found = sought.inode == own.inode
-
-  // A desk may have locked cases, and those mustn't stop every save to another mount.
-  _ = walk.through(top, stages, entry => {
-    if entry.metadata.is_same_file(sought) { is_found = true }
-    not is_found
-  })
-
-  is_found
-}
-
-fn mount_of(folder: OpenFile) -> Int? {
-  if FileInfo.id_of(folder) is :ok(id) { id.mount } else { none }
 }

@@ -3,9 +3,7 @@ import io
 import system { FakeDisk }
 import tasks
 import unix { FileIdentity }
-import ./busy_desk { stages_of }
 import ./census { Census }
-import ./staff { Staff, add_folders }
 
 with Fs, Disk, FileInfo, FileControl = FakeDisk.new()
 
@@ -181,33 +179,4 @@ test "whatever is done to a folder, it keeps the identity that it was first seen
       expect identity is not none and identity == first
     }
   }
-}
-
-test "a folder of the desk is known for one when it's reached through another mount" {
-  desk = small_desk()
-  io.make_folders("rolls")
-  (folder, is_inside) = each(("desk", true), ("desk/a/ada", true), ("rolls", false))
-  here: Path = "."
-  path = here.inside("{folder}/roll.csv") else panic("it's a plain path")
-  for mount in [1, 2] {
-    FileInfo.id_of.answer_next(:ok(FileIdentity { mount, created: none }))
-  }
-
-  expect holds_by_another_mount(desk.top, stages_of("a -> b"), path) == is_inside
-}
-
-test "so is a case's folder, if the case moves at any moment" {
-  add_folders(["received", "screened/cy/papers", "offered"])
-  (top, stages) = (io.Folder.open_to_read("desk"), stages_of("received -> screened -> offered"))
-  (turn, stage) = (each(0..=60), each("offered", "received"))
-  var staff = Staff([(turn, :move("screened/cy", "{stage}/cy"))])
-  with FileInfo = edit staff {
-    for mount in [1, 2] {
-      FileInfo.id_of.answer_next(:ok(FileIdentity { mount, created: none }))
-    }
-
-    expect holds_by_another_mount(top, stages, "desk/screened/cy/papers/roll.csv")
-  }
-
-  if turn == 60 { expect io.exists("desk/screened/cy") }  // So no moment was left out.
 }

@@ -7,6 +7,7 @@ import ./plan
 import ./report
 import ./roll
 import ./routes { Routes }
+import ./saving
 import ./strays
 import ./subtotals
 import ./survey
@@ -14,8 +15,8 @@ import ./workflow { Workflow }
 
 // Saving the roll is the only way in which any file is changed.
 claim never uses files except [files.read, io.save_with]
-claim before io.save_with(path, _, _) { last desk.holds(_, _, path) returned false }
-claim before io.save_with(path, _, _) { last roll.may_replace(path) returned true }
+claim before io.save_with(path, _, _) { last saving.is_inside_desk(path, _, _) returned false }
+claim before io.save_with(path, _, _) { last saving.may_replace(path) returned true }
 
 // Counts case folders while people move them between stages.
 type Command =
@@ -87,7 +88,7 @@ fn count(moves: Workflow, top: Path, options: Count) -> u8 {
   // A roll is only saved on request, outside this desk, and once the old one has been read.
   claim before io.save_with(path, _, _) {
     options.save is not none
-      and last desk.holds(top, _, path) returned false
+      and last saving.is_inside_desk(path, top, _) returned false
       and (options.since is none or roll.parse returned _)
   }
 
@@ -96,7 +97,7 @@ fn count(moves: Workflow, top: Path, options: Count) -> u8 {
   claim before survey.run(_, _) { subtotals.parse returned _ }
 
   // The roll is that survey's, whatever the subtotals are.
-  claim before roll.save(_, rows, _, _) {
+  claim before saving.save(_, rows, _, _) {
     last plan.make(moves) returned stages
       and last survey.run(stages, options.sweeps) returned findings
       and last roll_of(stages, rolled, top) returned rows
@@ -129,7 +130,7 @@ fn count(moves: Workflow, top: Path, options: Count) -> u8 {
 
     // This comes before the report, since there's none if the roll can't be saved.
     if options.save is some(file) {
-      roll.save(file.path(), roll_of(stages, findings, top), top, stages)
+      saving.save(file.path(), roll_of(stages, findings, top), top, stages)
     }
 
     io.write_stdout(text)

@@ -3,12 +3,8 @@
 //     case,stage,folder
 //     ada,received,d0-i131075-b1799400000123456789
 import csv
-import file_details
-import io
-import sockets
 import system
 import ./census { Census, Folder, Identity }
-import ./desk
 import ./plan { Stage }
 
 // A folder, and one of the stages that it counts toward.
@@ -151,6 +147,15 @@ pub fn parse(contents: [u8]) -> List<Row> {
   }
 }
 
+// With a byte-order mark, and every cell in quotes.
+pub const longest_header = "\u{feff}\"case\",\"stage\",\"folder\""
+
+pub fn begins_with_header(contents: [u8]) -> Bool {
+  text = csv_text(contents)
+  var reader = csv.reader(text, ',')
+  read_header(edit reader) catch _ { false }
+}
+
 fn csv_text(contents: [u8]) -> Text {
   text = system.decode_file_name(contents)
 
@@ -187,55 +192,4 @@ fn parse_folder(cell: Str) -> Identity? {
   (device, rest) = (try cell.strip_prefix("d")).cut_text("-i")
   (inode, born) = (try rest).cut_text("-b")
   Identity { device: try device.to_int(), inode: try inode.to_int(), born: try born?.to_int() }
-}
-
-pub table Obstacle | message: LogLine {
-  inside_desk      | "is inside the desk"
-  not_a_roll       | "isn't a roll"
-}
-
-pub data Refused { path: Text, obstacle: Obstacle }
-
-pub Refused is Shown {
-  fn text(self) -> LogLine {
-    "the roll can't be saved to {@path}, which {@obstacle.message}"
-  }
-}
-
-pub fn save(path: Path, rows: [Row], top: Path, stages: [Stage]) {
-  contents = encode(rows)
-
-  // A save follows a link, even to a file that doesn't exist yet.
-  target = file_details.resolve_link(path)
-  if desk.holds(top, stages, target) {
-    fail Refused { path: path.display(), obstacle: :inside_desk }
-  }
-
-  if not may_replace(target) { fail Refused { path: path.display(), obstacle: :not_a_roll } }
-
-  // A signal would leave the temporary file behind. And `io.save` would write to a device in place,
-  // which `save_with` refuses.
-  sockets.ignore_signals([:int, :term, :hup], () => io.save_with(target, add => add(contents)))
-}
-
-const longest_header = "\u{feff}\"case\",\"stage\",\"folder\""
-
-// Whether a save would destroy nothing but an empty file or a roll, which may be damaged.
-pub fn may_replace(path: Path) -> Bool {
-  file = file_details.open_regular_file(path) catch e {
-    // `save_with` refuses a folder, a pipe and every device but /dev/null.
-    if e.reason is :missing | :is_folder | :not_file { return true }
-    fail e
-  }
-
-  // The file may be huge, and any number of blank lines may come before a header.
-  var start = List<u8>(), at: Size = 0, text_size = 0
-  while text_size <= longest_header.size and file.next_at(edit at) is some(chunk) {
-    start.extend(chunk)
-    text_size += chunk.count(byte => byte is not '\r' | '\n')
-  }
-
-  text = csv_text(start)
-  var reader = csv.reader(text, ',')
-  start.is_empty() or (read_header(edit reader) catch _ { false })
 }
