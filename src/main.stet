@@ -6,6 +6,7 @@ import ./duplicates
 import ./plan
 import ./report
 import ./roll
+import ./roll_csv
 import ./routes { Routes }
 import ./saving
 import ./strays
@@ -89,7 +90,7 @@ fn count(moves: Workflow, top: Path, options: Count) -> u8 {
   claim before io.save_with(path, _, _) {
     options.save is not none
       and last saving.is_inside_desk(path, top, _) returned false
-      and (options.since is none or roll.parse returned _)
+      and (options.since is none or roll_csv.parse returned _)
   }
 
   // There's one survey, which only starts once the subtotals have been accepted.
@@ -109,7 +110,7 @@ fn count(moves: Workflow, top: Path, options: Count) -> u8 {
 
   stages = plan.make(moves)
   groups = subtotals.parse(options.subtotals.map(request => request.text()), stages)
-  old_rows = options.since.map(file => roll.parse(io.read(file.path())))
+  old_rows = options.since.map(file => roll_csv.parse(io.read(file.path())))
   with Desk = desk.open(top) {
     findings = survey.run(stages, options.sweeps)
     copied = duplicates.find(stages, findings.census)

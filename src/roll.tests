@@ -1,12 +1,13 @@
 import ./busy_desk { stages_of }
 import ./census { Sighting }
+import ./roll_csv
 
 fn seen(name: Str, inode: Int, born: Int? = 9) -> Sighting {
   Sighting { name, identity: Identity { device: 1, inode, born } }
 }
 
 fn saved(listings: [List<Sighting>], desk_device: Int = 7) -> List<u8> {
-  encode(of_census(stages_of("z -> y -> x"), Census.of(listings), desk_device))
+  roll_csv.encode(of_census(stages_of("z -> y -> x"), Census.of(listings), desk_device))
 }
 
 test "there's a row for each folder and each stage that it counts toward" {
@@ -35,88 +36,4 @@ test "a name that isn't UTF-8 is saved and sorted by its own bytes" {
   odd = seen(system.decode_file_name([0x80]), 1, none)
   expect saved([[seen("é", 2, none), odd]])
     == concat(["case,stage,folder\n", [0x80], ",z,\né,z,\n"])
-}
-
-table Piece | text: Str {
-  letter    | "a"
-  comma     | ","
-  quote     | "\""
-  cr        | "\r"
-  lf        | "\n"
-  space     | " "
-  formula   | "="
-  mark      | "'"
-  bom       | "\u{feff}"
-  replaced  | "\u{fffd}"
-  escape    | "\u{10fe80}"
-}
-
-test "every name and identity survives saving and reading" (
-  drawn: List<(List<Piece>, List<u8>, Identity)>,
-) {
-  var rows = List<Row>()
-  for (pieces, bytes, identity) in drawn {
-    name = system.decode_file_name(concat([pieces.map(piece => piece.text).join(""), bytes]))
-    folder = if identity.born is none { none } else { some(identity) }
-    if not name.is_empty() { rows.push(Row { name, stage: name, folder }) }
-  }
-
-  expect parse(encode(rows)) == rows
-}
-
-test "a spreadsheet's byte-order mark, quotes and line ends are read" {
-  lines: List<Text> = [`"case","stage","folder"`, `"King, ""Bo""",on hold,`, "", "ada,x,d1-i2-b3"]
-  ending = each("\n", "\r\n", "\r")
-  text = each("", "\u{feff}") + lines.join(ending) + each("", ending)
-  expect parse(text) == [
-    Row { name: `King, "Bo"`, stage: "on hold", folder: none },
-    Row { name: "ada", stage: "x", folder: Identity { device: 1, inode: 2, born: 3 } },
-  ]
-}
-
-test "whatever its names, a roll reads the same with each line end" (
-  names: List<(Piece, List<Piece>)>,
-  starts_blank: Bool,
-) {
-  var rows = List<Row>(), lines: List<Text> = ["case,stage,folder"]
-  if starts_blank { lines.insert(0, "") }
-  for (first, rest) in names {
-    name = first.text + rest.map(piece => piece.text).join("")
-    rows.push(Row { name, stage: "x", folder: none })
-    lines.push(`"` + name.replace(`"`, `""`) + `",x,`)
-  }
-
-  ending = each("\n", "\r\n", "\r")
-  text = each("", "\u{feff}") + lines.join(ending)
-  expect parse(system.raw_name_bytes(text + each("", ending))) == rows
-
-  line = lines.join("\n").count("\n") + 2
-  expect parse(system.raw_name_bytes("{text}{ending}bo")) fails Malformed {
-    line,
-    mistake: :cell_count,
-  }
-}
-
-test "a roll needs its header" {
-  text = each("", "ada,x,\n", "case,stage\n", "stage,case,folder\n", "case,stage,folder,note\n")
-  expect parse(text) fails Malformed { line: 1, mistake: :header }
-}
-
-test "a malformed row is reported with its line" {
-  start = "case,stage,folder\n\"two\nlines\",x,\n\n"
-  expect parse(start + each("bo", "bo,x", "bo,x,,")) fails Malformed {
-    line: 5,
-    mistake: :cell_count,
-  }
-
-  expect parse(start + each(",x,", "bo,,")) fails Malformed { line: 5, mistake: :empty_cell }
-  expect parse(start + each("\"bo,x,\ncy,x,\n", "b\"o,x,", "b\ro,x,")) fails Malformed {
-    line: 5,
-    mistake: :not_csv,
-  }
-
-  expect parse(start + "bo,x," + each("12", "d1-i2", "d1-i2-b", "d1-i2-b3x")) fails Malformed {
-    line: 5,
-    mistake: :bad_folder,
-  }
 }

@@ -7,6 +7,7 @@ import system { OpenFile }
 import unix { FileInfo }
 import ./plan { Stage }
 import ./roll { Row }
+import ./roll_csv
 import ./walk
 
 pub table Obstacle | message: LogLine {
@@ -23,7 +24,7 @@ pub Refused is Shown {
 }
 
 pub fn save(path: Path, rows: [Row], top: Path, stages: [Stage]) {
-  contents = roll.encode(rows)
+  contents = roll_csv.encode(rows)
 
   // A save follows a link, even to a file that doesn't exist yet.
   target = file_details.resolve_link(path)
@@ -78,10 +79,10 @@ fn may_replace(path: Path) -> Bool {
 
   // The file may be huge, and any number of blank lines may come before a header.
   var start = List<u8>(), at: Size = 0, text_size = 0
-  while text_size <= roll.longest_header.size and file.next_at(edit at) is some(chunk) {
+  while text_size <= roll_csv.longest_header.size and file.next_at(edit at) is some(chunk) {
     start.extend(chunk)
     text_size += chunk.count(byte => byte is not '\r' | '\n')
   }
 
-  start.is_empty() or roll.begins_with_header(start)
+  start.is_empty() or roll_csv.begins_with_header(start)
 }
