@@ -1,7 +1,8 @@
 // A fake desk, on which staff act in the middle of each of the survey's calls.
 import system { FileTime }
-import ./census { Identity, Sighting }
+import ./census { Sighting }
 import ./desk { Desk, Stamp }
+import ./identity { Identity, Inode }
 import ./plan { Stage }
 import ./workflow
 
@@ -76,11 +77,14 @@ pub BusyDesk is Desk {
   fn stamp(edit self, stage: Str) -> Stamp {
     @let_staff_act()
     number = stage.to_int() else panic("a stage is named by a number")
-    Stamp { device: 1, inode: number, changed: @changed.get(number) else @clock.time_at(0) }
+    changed = @changed.get(number) else @clock.time_at(0)
+    Stamp { inode: Inode { device: 1, number }, changed }
   }
 }
 
-pub fn Placed.identity(self) -> Identity { Identity { device: 1, inode: @inode, born: none } }
+pub fn Placed.identity(self) -> Identity {
+  Identity { inode: Inode { device: 1, number: @inode }, born: none }
+}
 
 fn BusyDesk.let_staff_act(edit self) {
   if @script.is_empty() { return }

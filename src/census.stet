@@ -1,9 +1,6 @@
 // Turns sightings of folders into cases, and counts those. A stage here is its position in the
 // plan.
-
-// What the file system knows a folder by, wherever it's moved and whatever it's called. A deleted
-// folder's inode is soon given to a new one, so `born` tells them apart, where it can be read.
-pub data Identity { device: Int, inode: Int, born: Int? }
+import ./identity { Identity }
 
 pub data Sighting { name: Text, identity: Identity }
 

@@ -1,5 +1,7 @@
+import ./identity { Inode }
+
 fn seen(name: Str, inode: Int, born: Int = 0) -> Sighting {
-  Sighting { name, identity: Identity { device: 1, inode, born } }
+  Sighting { name, identity: Identity { inode: Inode { device: 1, number: inode }, born } }
 }
 
 // The total, and then each stage's range.

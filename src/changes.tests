@@ -1,10 +1,15 @@
-import ./census { Identity }
+import ./identity { Identity, Inode }
 import ./plan
 import ./report
+import ./roll { LastingIdentity, LastingInode }
 import ./workflow
 
 fn row(name: Str, stage: Str, inode: Int) -> Row {
-  Row { name, stage, folder: Identity { device: 1, inode, born: 9 } }
+  Row {
+    name,
+    stage,
+    folder: LastingIdentity { inode: LastingInode { disk: 1, number: inode }, born: 9 },
+  }
 }
 
 fn compared(before: [Row], now: [Row]) -> Comparison {
@@ -28,7 +33,7 @@ test "a rename and a move share a line, and only a move can be disallowed" {
 }
 
 test "a case that's renamed, and may no longer be opened, is gone and arrived" {
-  folder = roll.lasting_identity(Identity { device: 1, inode: 1, born: none }, 2)
+  folder = roll.lasting_identity(Identity { inode: Inode { device: 1, number: 1 }, born: none }, 2)
   expect lines_of(compared([row("ada", "hired", 1)], [Row { name: "bo", stage: "hired", folder }]))
     == ["ada: gone from hired", "bo: arrived in hired"]
 }

@@ -3,7 +3,8 @@ import file_details
 import io
 import system { FileTime, OpenFile }
 import unix { FileInfo, Metadata }
-import ./census { Identity, Sighting }
+import ./census { Sighting }
+import ./identity { Identity, Inode }
 
 pub port Desk {
   // Returns a stage's case folders, by name. A listing takes time, and a folder that arrives,
@@ -17,11 +18,11 @@ pub port Desk {
 }
 
 // The kernel sets a folder's change time whenever a name in it is added or removed, and no program
-// can put that time back. The device and inode show that the stage itself has been replaced.
-pub data Stamp { device: Int, inode: Int, changed: FileTime }
+// can put that time back. The inode shows that the stage itself has been replaced.
+pub data Stamp { inode: Inode, changed: FileTime }
 
 pub fn stamp_of(folder: Metadata) -> Stamp {
-  Stamp { device: folder.device, inode: folder.inode, changed: folder.changed }
+  Stamp { inode: Inode.of(folder), changed: folder.changed }
 }
 
 // How long further changes may go on getting this same stamp. The kernel's coarsest clock ticks
@@ -34,10 +35,7 @@ pub fn Stamp.blind_time(self) -> Duration {
 }
 
 // A folder that has a subfolder for each stage.
-pub type OnDisk {
-  top: io.Folder,
-  births: Map<(Int, Int), Birth> = Map(),  // by device and inode
-}
+pub type OnDisk { top: io.Folder, births: Map<Inode, Birth> = Map() }
 
 // The birth time that an inode goes by. It's fixed once it couldn't be read, since a later reading
 // can't tell whether the folder that was seen then was the old one or a new one.
@@ -72,7 +70,7 @@ pub OnDisk is Desk {
 // A folder keeps its identity when the user gains or loses the right to read its birth time.
 fn OnDisk.identify(edit self, stage: io.Folder, name: Str) -> Identity? {
   found = try read_identity(stage, name)
-  edit birth = @births.get_or_insert((found.device, found.inode), Birth { time: found.born })
+  edit birth = @births.get_or_insert(found.inode, Birth { time: found.born })
   if found.born is none { birth.is_fixed = true }
   if not birth.is_fixed { birth.time = found.born }
   Identity { ..found, born: birth.time }
@@ -101,12 +99,12 @@ pub fn identity_of(folder: OpenFile, metadata: Metadata) -> Identity {
     :failed(reason) => fail reason
   }
 
-  Identity { device: metadata.device, inode: metadata.inode, born }
+  Identity { inode: Inode.of(metadata), born }
 }
 
 // Whoever counts the applicants needn't be allowed to read their papers.
 fn identify_unopened(stage: io.Folder, name: Str) -> Identity? {
   stat = try stage.stat(name)
   if stat.kind is not :folder { return none }
-  Identity { device: stat.device, inode: stat.inode, born: none }
+  Identity { inode: Inode { device: stat.device, number: stat.inode }, born: none }
 }

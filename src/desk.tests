@@ -42,7 +42,8 @@ test "where there are no birth times, a folder is known by its device and inode"
   with Desk = small_desk() {
     stat = file_details.metadata_of(io.Folder.open_to_read("desk/a/ada"))
     FileInfo.id_of.answer_next(each(:unsupported, :ok(FileIdentity { mount: 1, created: none })))
-    expect Desk.find("a", "ada") == Identity { device: stat.device, inode: stat.inode, born: none }
+    inode = Inode { device: stat.device, number: stat.inode }
+    expect Desk.find("a", "ada") == Identity { inode, born: none }
   }
 }
 
@@ -96,8 +97,8 @@ test "a birth time that fails to be read isn't taken to be missing" {
 test "a stage's stamp says which folder it is, in case it's replaced" {
   with Desk = small_desk() {
     stat = file_details.metadata_of(io.Folder.open_to_read("desk/b"))
-    expect Desk.stamp("b")
-      == Stamp { device: stat.device, inode: stat.inode, changed: stat.changed }
+    inode = Inode { device: stat.device, number: stat.inode }
+    expect Desk.stamp("b") == Stamp { inode, changed: stat.changed }
   }
 }
 

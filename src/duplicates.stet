@@ -1,7 +1,8 @@
 // Finds the cases that were copied instead of moved. Two sightings of a name are only a suspicion,
 // since the first folder may have gone before the second was made.
-import ./census { Census, Identity }
+import ./census { Census }
 import ./desk { Desk }
+import ./identity { Identity }
 import ./plan { Stage }
 
 pub data Found { stage: Text, identity: Identity }
@@ -12,8 +13,7 @@ pub type Duplicate { pub readonly name: Text, pub readonly folders: List<Found> 
 spec fn are_different(folders: [Found]) -> Bool {
   every later in 0..folders.size {
     every earlier in 0..later {
-      folders[earlier].identity.device != folders[later].identity.device
-        or folders[earlier].identity.inode != folders[later].identity.inode
+      folders[earlier].identity.inode != folders[later].identity.inode
     }
   }
 }
@@ -53,7 +53,7 @@ fn confirm(stages: [Stage], name: Str) -> Duplicate? {
 
   // Any two folders that both searches find are enough.
   claim every one: Identity, other: Identity {
-    if succeeds and (one.device != other.device or one.inode != other.inode) and result is none {
+    if succeeds and one.inode != other.inode and result is none {
       any search(searched, sought) returned found {
         searched == stages
           and sought == name
@@ -124,6 +124,4 @@ fn in_both(first: [Found], second: [Found]) -> List<Found> {
   both
 }
 
-fn Found.has_inode_of(self, other: Found) -> Bool {
-  @identity.device == other.identity.device and @identity.inode == other.identity.inode
-}
+fn Found.has_inode_of(self, other: Found) -> Bool { @identity.inode == other.identity.inode }

@@ -1,6 +1,5 @@
 // Pairs the cases of an old roll with those of a new one. A case here is its position in its list.
-import ./census { Identity }
-import ./roll { Case }
+import ./roll { Case, LastingIdentity }
 
 // An old case and a new one.
 pub type Pair = (Size, Size)
@@ -81,7 +80,7 @@ fn sharing_a_folder(before: [Case], now: [Case]) -> List<Pair> {
   folders_of(before).filter_map(((folder, was)) => (was, try owners.get(folder))).sorted()
 }
 
-fn folders_of(cases: [Case]) -> List<(Identity, Size)> {
+fn folders_of(cases: [Case]) -> List<(LastingIdentity, Size)> {
   claim every entry in result { entry.1 < cases.size and cases[entry.1].has_folder(entry.0) }
   claim every at, case in cases {
     every row in case.rows {
@@ -89,7 +88,7 @@ fn folders_of(cases: [Case]) -> List<(Identity, Size)> {
     }
   }
 
-  var folders = List<(Identity, Size)>()
+  var folders = List<(LastingIdentity, Size)>()
   for at, case in cases {
     for row in case.rows {
       if row.folder is some(folder) { folders.push((folder, at)) }

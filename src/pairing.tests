@@ -1,11 +1,14 @@
-import ./roll { Row }
+import ./roll { LastingInode, Row }
 
 // A name, and a folder's inode if it has an identity.
 fn cases_of(folders: [(Str, Int?)]) -> List<Case> {
   roll.cases(folders.map(((name, inode)) => Row {
     name,
     stage: "received",
-    folder: inode.map(number => Identity { device: 1, inode: number, born: 9 }),
+    folder: inode.map(number => LastingIdentity {
+      inode: LastingInode { disk: 1, number },
+      born: 9,
+    }),
   }))
 }
 
@@ -25,7 +28,7 @@ test "two cases without identities don't share a folder" {
 }
 
 type Name = ada | bo | cy | di
-type Inode = Int where 0 <= it <= 5
+type InodeNumber = Int where 0 <= it <= 5
 
 // The ticket's three rounds, done slowly.
 fn slow_pairs(before: [Case], now: [Case]) -> List<Pair> {
@@ -48,7 +51,7 @@ fn slow_pairs(before: [Case], now: [Case]) -> List<Pair> {
 }
 
 test "cases are paired as the slow rounds pair them, and the rest are gone or arrived" (
-  old_folders: List<(Name, Inode?)>,
+  old_folders: List<(Name, InodeNumber?)>,
   new_folders: List<(Name, Bool)>,
 ) {
   before = cases_of(old_folders.map(((name, inode)) => (name.name, inode.map(each => Int(each)))))

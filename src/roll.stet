@@ -1,21 +1,26 @@
 // A roll says where a survey found each case.
 import system
-import ./census { Census, Folder, Identity }
+import ./census { Census, Folder }
+import ./identity { Identity, Inode }
 import ./plan { Stage }
 
 // A folder, and one of the stages that it counts toward.
-pub data Row { name: Text, stage: Text, folder: Identity? }
+pub data Row { name: Text, stage: Text, folder: LastingIdentity? }
 
-// What a folder is known by from one survey to the next. An inode alone may be another folder's by
-// then.
-pub fn lasting_identity(identity: Identity, desk_device: Int) -> Identity? {
-  if identity.born is none { return none }
-  Identity { ..identity, device: lasting_device(identity.device, desk_device) }
+// What a folder is known by from one survey to the next. It needs a birth time, since an inode
+// alone may be another folder's by then.
+pub data LastingIdentity { inode: LastingInode, born: Int }
+
+// A disk may get another device number each time it's mounted, so `disk` is 0 for the desk's own.
+pub data LastingInode { disk: Int, number: Int }
+
+pub fn lasting_identity(identity: Identity, desk_device: Int) -> LastingIdentity? {
+  LastingIdentity { inode: lasting_inode(identity.inode, desk_device), born: try identity.born }
 }
 
-// A disk may get another number each time it's mounted, so the desk's own is always 0.
-pub fn lasting_device(device: Int, desk_device: Int) -> Int {
-  if device == desk_device { 0 } else { device }
+pub fn lasting_inode(inode: Inode, desk_device: Int) -> LastingInode {
+  disk = if inode.device == desk_device { 0 } else { inode.device }
+  LastingInode { disk, number: inode.number }
 }
 
 // Returns the rows by name, and then in the plan's order.
@@ -73,7 +78,7 @@ spec fn has_every_stage(all: [Placement], identity: Identity, seen: Folder) -> B
 
 pub data Case { name: Text, rows: List<Row> }
 
-pub spec fn Case.has_folder(self, folder: Identity) -> Bool {
+pub spec fn Case.has_folder(self, folder: LastingIdentity) -> Bool {
   any row in @rows { row.folder == folder }
 }
 

@@ -3,7 +3,7 @@ import ./census { Sighting }
 import ./roll_csv
 
 fn seen(name: Str, inode: Int, born: Int? = 9) -> Sighting {
-  Sighting { name, identity: Identity { device: 1, inode, born } }
+  Sighting { name, identity: Identity { inode: Inode { device: 1, number: inode }, born } }
 }
 
 fn saved(listings: [List<Sighting>], desk_device: Int = 7) -> List<u8> {
@@ -28,7 +28,7 @@ test "there's a row for each folder and each stage that it counts toward" {
 
 test "a roll is the same if the desk's disk is mounted under another number" {
   device = each(41, 42)
-  ada = Sighting { name: "ada", identity: Identity { device, inode: 2, born: 9 } }
+  ada = Sighting { name: "ada", identity: Identity { inode: Inode { device, number: 2 }, born: 9 } }
   expect saved([[ada]], device) == "case,stage,folder\nada,z,d0-i2-b9\n".bytes
 }
 

@@ -4,8 +4,7 @@
 //     ada,received,d0-i131075-b1799400000123456789
 import csv
 import system
-import ./census { Identity }
-import ./roll { Row }
+import ./roll { LastingIdentity, LastingInode, Row }
 
 const header: List<Text> = ["case", "stage", "folder"]
 
@@ -23,9 +22,9 @@ pub fn encode(rows: [Row]) -> List<u8> {
 }
 
 // The letters stop a spreadsheet from taking it for a number or a date.
-fn folder_cell(folder: Identity?) -> Text {
-  some(Identity { device, inode, born: some(born) }) = folder else return ""
-  "d{device}-i{inode}-b{born}"
+fn folder_cell(folder: LastingIdentity?) -> Text {
+  some(LastingIdentity { inode, born }) = folder else return ""
+  "d{inode.disk}-i{inode.number}-b{born}"
 }
 
 pub table Mistake | message: LogLine {
@@ -86,8 +85,9 @@ fn parse_row(cells: [Text]) -> Row {
   Row { name, stage, folder: identity }
 }
 
-fn parse_folder(cell: Str) -> Identity? {
-  (device, rest) = (try cell.strip_prefix("d")).cut_text("-i")
-  (inode, born) = (try rest).cut_text("-b")
-  Identity { device: try device.to_int(), inode: try inode.to_int(), born: try born?.to_int() }
+fn parse_folder(cell: Str) -> LastingIdentity? {
+  (disk, rest) = (try cell.strip_prefix("d")).cut_text("-i")
+  (number, born) = (try rest).cut_text("-b")
+  inode = LastingInode { disk: try disk.to_int(), number: try number.to_int() }
+  LastingIdentity { inode, born: try born?.to_int() }
 }

@@ -13,12 +13,11 @@ table Piece | text: Str {
 }
 
 test "every name and identity survives saving and reading" (
-  drawn: List<(List<Piece>, List<u8>, Identity)>,
+  drawn: List<(List<Piece>, List<u8>, LastingIdentity?)>,
 ) {
   var rows = List<Row>()
-  for (pieces, bytes, identity) in drawn {
+  for (pieces, bytes, folder) in drawn {
     name = system.decode_file_name(concat([pieces.map(piece => piece.text).join(""), bytes]))
-    folder = if identity.born is none { none } else { some(identity) }
     if not name.is_empty() { rows.push(Row { name, stage: name, folder }) }
   }
 
@@ -29,9 +28,10 @@ test "a spreadsheet's byte-order mark, quotes and line ends are read" {
   lines: List<Text> = [`"case","stage","folder"`, `"King, ""Bo""",on hold,`, "", "ada,x,d1-i2-b3"]
   ending = each("\n", "\r\n", "\r")
   text = each("", "\u{feff}") + lines.join(ending) + each("", ending)
+  folder = LastingIdentity { inode: LastingInode { disk: 1, number: 2 }, born: 3 }
   expect parse(text) == [
     Row { name: `King, "Bo"`, stage: "on hold", folder: none },
-    Row { name: "ada", stage: "x", folder: Identity { device: 1, inode: 2, born: 3 } },
+    Row { name: "ada", stage: "x", folder },
   ]
 }
 

@@ -106,7 +106,7 @@ test "whatever staff do, the survey agrees with the desk's history" (
     // A folder can only be missed by dodging every sweep.
     for folder in start {
       if dodges(layout, Desk.history, folder) is some(count) and count < sweeps {
-        expect folders.any((identity, _) => identity.inode == folder.inode)
+        expect folders.any((identity, _) => identity.inode.number == folder.inode)
       }
     }
 
@@ -127,7 +127,7 @@ test "whatever staff do, the survey agrees with the desk's history" (
 
     // Duplicates are different folders that existed at the same time.
     for duplicate in duplicates.find(stages, findings.census) {
-      inodes = duplicate.folders.map(folder => folder.identity.inode)
+      inodes = duplicate.folders.map(folder => folder.identity.inode.number)
       expect Desk.history.any(state => state.count(each => inodes.has(each.inode)) == inodes.size)
     }
   }
@@ -274,7 +274,11 @@ test "an unsettled survey's ranges are just as wide as its listings call for" (
     for call in Desk.list.calls {
       at = stages.find_where(stage => stage.name == call.args.stage) else panic("not a stage")
       for sighting in call.result else [] {
-        glimpses.push(Glimpse { position: at, inode: sighting.identity.inode, name: sighting.name })
+        glimpses.push(Glimpse {
+          position: at,
+          inode: sighting.identity.inode.number,
+          name: sighting.name,
+        })
       }
     }
 

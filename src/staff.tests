@@ -3,7 +3,7 @@ import file_details
 import io
 import system { At, Fs, OpenFile }
 import unix { FileControl, FileIdentity, FileInfo }
-import ./census { Identity }
+import ./roll { LastingIdentity, LastingInode }
 
 // Its paths are from the top of the desk.
 pub type Deed = move(from: Text, to: Text) | make(Text) | delete(Text)
@@ -21,9 +21,10 @@ pub fn add_folders(paths: [Str]) {
 }
 
 // What a roll would know the folder by, while Staff give each folder a birth time.
-pub fn identity_at(path: Str) -> Identity {
+pub fn identity_at(path: Str) -> LastingIdentity {
   folder = io.Folder.open_to_read("desk").subfolder(path)
-  Identity { device: 0, inode: file_details.metadata_of(folder).inode, born: 100 }
+  inode = LastingInode { disk: 0, number: file_details.metadata_of(folder).inode }
+  LastingIdentity { inode, born: 100 }
 }
 
 pub Staff is FileInfo {

@@ -3,10 +3,10 @@ import file_details
 import io
 import system
 import unix { Metadata }
-import ./census { Identity }
 import ./desk
+import ./identity { Inode }
 import ./plan { Stage }
-import ./roll { Case }
+import ./roll { Case, LastingIdentity, LastingInode }
 import ./walk
 
 // Where a gone case's folder is, from the top of the desk.
@@ -16,11 +16,11 @@ pub data Stray { path: Text, is_inside_a_case: Bool }
 pub type Outcome = found(Stray) | nowhere | incomplete
 
 // What a gone case's folder is known by.
-type Clue = folder(Identity) | name(Text)
+type Clue = folder(LastingIdentity) | name(Text)
 
 data Findings {
-  paths: Map<Clue, List<u8>> = Map(),     // the first of each in byte order
-  unidentified: Set<(Int, Int)> = Set(),  // the lasting device and inode of what couldn't be read
+  paths: Map<Clue, List<u8>> = Map(),       // the first of each in byte order
+  unidentified: Set<LastingInode> = Set(),  // the folders whose identities couldn't be read
   is_complete: Bool = false,
 }
 
@@ -40,7 +40,7 @@ fn Findings.outcome(self, clues: [Clue], stage_names: Set<Text>) -> Outcome {
   }
 
   may_be_unidentified =
-    clues.any(clue => clue is :folder(folder) and @unidentified.has((folder.device, folder.inode)))
+    clues.any(clue => clue is :folder(folder) and @unidentified.has(folder.inode))
   if @is_complete and not may_be_unidentified { :nowhere } else { :incomplete }
 }
 
@@ -56,9 +56,9 @@ fn is_inside_a_case(path: Str, stage_names: Set<Text>) -> Bool {
 
 // It only fails if the desk itself can't be opened.
 fn search(top: Path, stages: [Stage], sought: Set<Clue>) -> Findings {
-  var inodes = Set<Int>(), paths = Map<Clue, List<u8>>(), unidentified = Set<(Int, Int)>()
+  var inodes = Set<Int>(), paths = Map<Clue, List<u8>>(), unidentified = Set<LastingInode>()
   for clue in sought {
-    if clue is :folder(identity) { inodes.add(identity.inode) }
+    if clue is :folder(identity) { inodes.add(identity.inode.number) }
   }
 
   top_folder = io.Folder.open_to_read(top)
@@ -68,8 +68,8 @@ fn search(top: Path, stages: [Stage], sought: Set<Clue>) -> Findings {
     var clues: List<Clue> = [:name(entry.name)]
     if inodes.has(entry.metadata.inode) {
       folder = identify(entry, top_metadata.device) catch e {
-        device = roll.lasting_device(entry.metadata.device, top_metadata.device)
-        if not desk.means_gone(e) { unidentified.add((device, entry.metadata.inode)) }
+        inode = roll.lasting_inode(Inode.of(entry.metadata), top_metadata.device)
+        if not desk.means_gone(e) { unidentified.add(inode) }
         none
       }
 
@@ -89,7 +89,7 @@ fn search(top: Path, stages: [Stage], sought: Set<Clue>) -> Findings {
   Findings { paths, unidentified, is_complete }
 }
 
-fn identify(entry: walk.Entry, desk_device: Int) -> Identity? {
+fn identify(entry: walk.Entry, desk_device: Int) -> LastingIdentity? {
   folder = entry.parent.subfolder(entry.name)
   metadata = file_details.metadata_of(folder)
   identity = desk.identity_of(folder.handle, metadata) catch reason {

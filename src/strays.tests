@@ -10,7 +10,7 @@ with Fs, Disk, FileInfo, FileControl = FakeDisk.new()
 // They aren't in byte order.
 const stage_names: List<Text> = ["received", "screened", "offered", "hired"]
 
-fn find_bo(folder: Identity? = none) -> Outcome {
+fn find_bo(folder: LastingIdentity? = none) -> Outcome {
   gone = roll.cases([Row { name: "bo", stage: "received", folder }])
   find("desk", stages_of(stage_names.join(" -> ")), gone)[0]
 }
@@ -61,8 +61,7 @@ test "a locked folder is still found by its name" {
 
 test "a case with an identity is known by that alone" {
   add_folders(["a/bo", "z/renamed"])
-  stat = file_details.metadata_of(io.Folder.open_to_read("desk/z/renamed"))
-  identity = Identity { device: 0, inode: stat.inode, born: 100 }
+  identity = identity_at("z/renamed")
   FileInfo.id_of.answer_next(:ok(FileIdentity { mount: 1, created: 100 }))
   expect find_bo(identity).path() == "z/renamed"
 
@@ -77,8 +76,9 @@ test "a locked folder without subfolders only leaves in doubt the case that has 
   file_details.chmod("desk/screened/cy/bo", 0)
   expect find_bo_during([], bo).0 is :incomplete
   expect find_bo_during([], di).0.path() == "screened/cy/di"
-  expect find_bo_during([], Identity { ..di, born: 99 }).0 is :nowhere
-  expect find_bo_during([], Identity { ..bo, device: 77 }).0 is :nowhere
+  expect find_bo_during([], LastingIdentity { ..di, born: 99 }).0 is :nowhere
+  on_another_disk = LastingIdentity { ..bo, inode: LastingInode { ..bo.inode, disk: 77 } }
+  expect find_bo_during([], on_another_disk).0 is :nowhere
 }
 
 test "a folder is only left unlisted on a disk that's been seen to count subfolders" {
@@ -92,7 +92,7 @@ test "a folder is only left unlisted on a disk that's been seen to count subfold
 }
 
 // Returns what's found, and how many turns staff had.
-fn find_bo_during(script: [(Int, Deed)], folder: Identity? = none) -> (Outcome, Int) {
+fn find_bo_during(script: [(Int, Deed)], folder: LastingIdentity? = none) -> (Outcome, Int) {
   _ = tasks.sleep(1m)  // So that nothing has only just been changed.
   var staff = Staff(script)
   found = with FileInfo = edit staff { find_bo(folder) }
@@ -118,7 +118,7 @@ test "a folder that's moved or deleted, at any moment, doesn't make the search i
   )
 
   // The folder has bo's inode, so that the search opens it too.
-  bo = Identity { ..identity_at("screened/cy/papers/new"), born: 99 }
+  bo = LastingIdentity { ..identity_at("screened/cy/papers/new"), born: 99 }
   turn = each(0..find_bo_during([], bo).1)
   expect find_bo_during(deeds.map(deed => (turn, deed)), bo).0 is :nowhere
 }

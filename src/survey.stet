@@ -2,8 +2,9 @@
 part forward_proof
 
 import tasks
-import ./census { Census, Identity, Sighting, is_listed, is_listed_as, lists, lists_as }
+import ./census { Census, Sighting, is_listed, is_listed_as, lists, lists_as }
 import ./desk { Desk, Stamp }
+import ./identity { Identity }
 import ./plan { Stage }
 
 // How many sweeps the desk has to settle in. One alone could miss a case that moves back.

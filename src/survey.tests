@@ -1,6 +1,7 @@
 import system { FileTime }
 import ./busy_desk { BusyDesk, DiskClock, Placed, during, stages_of }
 import ./census { Folder }
+import ./identity { Inode }
 
 fn ada_in(stage: Int) -> Placed { Placed { name: "ada", inode: 1, stage } }
 
@@ -95,8 +96,7 @@ test "a revisit also waits for the clock to tick" {
 fn wait_for(nanos: [Int]) -> Duration {
   start = Clock.monotonic()
   wait_out_blind_time(nanos.map(part => Stamp {
-    device: 1,
-    inode: 1,
+    inode: Inode { device: 1, number: 1 },
     changed: FileTime.from_seconds(7, part),
   }))
 

@@ -6,6 +6,7 @@ import file_details
 import io
 import unix { FileInfo, Metadata }
 import ./desk { Stamp }
+import ./identity { Inode }
 import ./plan { Stage }
 
 // `parent_path` is from the top of the desk, and is empty or ends with a slash.
@@ -17,11 +18,11 @@ type Walk {
   doubts: Int = 0,  // how often it has met a folder that has changed or gone since then
 
   // These were walked without raising a doubt.
-  still_cases: Set<(Int, Int)> = Set(),  // by device and inode
+  still_cases: Set<Inode> = Set(),
   still_stages: List<Stamp> = [],
 }
 
-data Subfolder { name: Text, device: Int, inode: Int }
+data Subfolder { name: Text, inode: Inode }
 
 // `visit` may be given a folder more than once, and says whether to look inside it. The walk goes
 // on past a folder that it can't open or read, and then returns false.
@@ -54,7 +55,7 @@ fn Walk.go_round(edit self, top: io.Folder, stages: [Stage], visit: fn(Entry) ->
     if not stage.can_hide and @still_stages.any(still => still == stamp) { continue }
 
     for case in @list(folder, "{stage.name}/", visit) {
-      if @still_cases.has((case.device, case.inode)) { continue }
+      if @still_cases.has(case.inode) { continue }
       @walk_case(folder, case.name, "{stage.name}/{case.name}/", visit)
     }
 
@@ -69,7 +70,7 @@ fn Walk.walk_case(edit self, stage: io.Folder, name: Str, path: Str, visit: fn(E
 
   // Another case may have taken the name since it was listed, so this asks which one was opened.
   opened = @stamp(case) else return
-  if @doubts == earlier_doubts { @still_cases.add((opened.device, opened.inode)) }
+  if @doubts == earlier_doubts { @still_cases.add(opened.inode) }
 }
 
 // Keeping every level open could use up the process's descriptors, and opening each folder by its
@@ -106,7 +107,7 @@ fn Walk.list(
     if metadata.kind is not :folder { continue }
     @note_change(desk.stamp_of(metadata))
     if visit(Entry { parent, parent_path, name, metadata }) {
-      wanted.push(Subfolder { name, device: metadata.device, inode: metadata.inode })
+      wanted.push(Subfolder { name, inode: Inode.of(metadata) })
     }
   }
 
