@@ -1,7 +1,7 @@
 // The one way that a survey looks at the desk, and its provider for a real folder.
 import file_details
 import io
-import system { FileTime, OpenFile }
+import system { FileTime }
 import unix { FileInfo, Metadata }
 import ./census { Sighting }
 import ./identity { Identity, Inode }
@@ -34,6 +34,9 @@ pub fn Stamp.blind_time(self) -> Duration {
   if @changed.subsecond_nanos == 0 { 2s + 20ms } else { 20ms }
 }
 
+// Folders such as .Trash aren't cases, even in a stage.
+pub fn may_name_a_case(name: Str) -> Bool { not name.starts_with(".") }
+
 // A folder that has a subfolder for each stage.
 pub type OnDisk { top: io.Folder, births: Map<Inode, Birth> = Map() }
 
@@ -54,7 +57,7 @@ pub OnDisk is Desk {
     var sightings = List<Sighting>()
     for entry in entries {
       name = entry.text()
-      if name.starts_with(".") { continue }
+      if not may_name_a_case(name) { continue }
       if @identify(folder, name) is some(identity) { sightings.push(Sighting { name, identity }) }
     }
 
@@ -76,8 +79,7 @@ fn OnDisk.identify(edit self, stage: io.Folder, name: Str) -> Identity? {
   Identity { ..found, born: birth.time }
 }
 
-// Returns none if the name has gone, or isn't a folder's. It opens the folder, so that each part of
-// the identity is of the same one, even if that moves meanwhile.
+// Returns none if the name has gone, or isn't a folder's.
 fn read_identity(stage: io.Folder, name: Str) -> Identity? {
   folder = stage.subfolder(name) catch e {
     if means_gone(e) { return none }
@@ -85,22 +87,11 @@ fn read_identity(stage: io.Folder, name: Str) -> Identity? {
     fail e
   }
 
-  metadata = file_details.metadata_of(folder)
-  identity_of(folder.handle, metadata) catch reason { fail stage.error(name, reason) }
+  Identity.of(folder)
 }
 
 // Whether the failure only says that no folder has that name any more.
 pub fn means_gone(failure: io.Error) -> Bool { failure.reason is :missing | :not_folder | :link }
-
-pub fn identity_of(folder: OpenFile, metadata: Metadata) -> Identity {
-  born = match FileInfo.id_of(folder) {
-    :ok(id) => id.created
-    :unsupported => none
-    :failed(reason) => fail reason
-  }
-
-  Identity { inode: Inode.of(metadata), born }
-}
 
 // Whoever counts the applicants needn't be allowed to read their papers.
 fn identify_unopened(stage: io.Folder, name: Str) -> Identity? {

@@ -90,7 +90,7 @@ test "a stage that's a link isn't followed, so no case is listed under two stage
 test "a birth time that fails to be read isn't taken to be missing" {
   with Desk = small_desk() {
     FileInfo.id_of.answer_next(:failed(:busy))
-    expect Desk.list("a") fails io.Error { reason: :busy, .. }
+    expect Desk.list("a") fails io.Error { reason: :busy, path: "desk/a/ada", .. }
   }
 }
 

@@ -53,6 +53,10 @@ test "files and links are passed over, and the search goes on past what can't be
   expect find_bo().path() == "open/bo"
 }
 
+test "if the desk itself can't be opened, the search is incomplete" {
+  expect find_bo() is :incomplete
+}
+
 test "a locked folder is still found by its name" {
   add_folders(["archive/bo"])
   file_details.chmod("desk/archive/bo", 0)
