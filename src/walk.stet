@@ -15,11 +15,15 @@ pub data Entry { parent: read io.Folder, parent_path: Str, name: Str, metadata: 
 type Walk {
   started: Moment,
   is_complete: Bool = true,
-  doubts: Int = 0,  // how often it has met a folder that has changed or gone since then
 
-  // These were walked without raising a doubt.
-  still_cases: Set<Inode> = Set(),
+  // A stage or a case is still if no folder of it has been seen to change or go since the walk
+  // started. These are about the ones that it's in now.
+  is_stage_still: Bool = true,
+  is_case_still: Bool = true,
+
+  // These were still when they were walked, so the second round may skip them.
   still_stages: List<Stamp> = [],
+  still_cases: Set<Inode> = Set(),
 }
 
 data Subfolder { name: Text, inode: Inode }
@@ -47,30 +51,36 @@ pub fn through(top: io.Folder, stages: [Stage], visit: fn(Entry) -> Bool) -> Boo
 
 fn Walk.go_round(edit self, top: io.Folder, stages: [Stage], visit: fn(Entry) -> Bool) {
   for stage in stages {
-    folder = @open(top, stage.name) else continue
-    earlier_doubts = @doubts
-    stamp = @stamp(folder)
+    if @open(top, stage.name) is some(folder) { @walk_stage(folder, stage, visit) }
+  }
+}
 
-    // As in a revisit, a stamp isn't trusted where a move back is to be expected.
-    if not stage.can_hide and @still_stages.any(still => still == stamp) { continue }
+fn Walk.walk_stage(edit self, folder: io.Folder, stage: Stage, visit: fn(Entry) -> Bool) {
+  stamp = @read_stamp(folder)
 
-    for case in @list(folder, "{stage.name}/", visit) {
-      if @still_cases.has(case.inode) { continue }
-      @walk_case(folder, case.name, "{stage.name}/{case.name}/", visit)
-    }
+  // As in a revisit, a stamp isn't trusted where a move back is to be expected.
+  if not stage.can_hide and @still_stages.any(still => still == stamp) { return }
 
-    if @doubts == earlier_doubts and stamp is some(still) { @still_stages.push(still) }
+  @is_stage_still = true
+  for case in @list(folder, "{stage.name}/", visit) {
+    if @still_cases.has(case.inode) { continue }
+    @walk_case(folder, case.name, "{stage.name}/{case.name}/", visit)
+  }
+
+  if @is_stage_still and stamp is some(still) and not @is_recent(still) {
+    @still_stages.push(still)
   }
 }
 
 fn Walk.walk_case(edit self, stage: io.Folder, name: Str, path: Str, visit: fn(Entry) -> Bool) {
   case = @open(stage, name) else return
-  earlier_doubts = @doubts
+  @is_case_still = true
   @descend(case, path, visit)
 
   // Another case may have taken the name since it was listed, so this asks which one was opened.
-  opened = @stamp(case) else return
-  if @doubts == earlier_doubts { @still_cases.add(opened.inode) }
+  opened = @read_stamp(case) else return
+  if @is_recent(opened) { @note_change() }
+  if @is_case_still { @still_cases.add(opened.inode) }
 }
 
 // Keeping every level open could use up the process's descriptors, and opening each folder by its
@@ -88,7 +98,8 @@ fn Walk.descend(edit self, base: io.Folder, base_path: Str, visit: fn(Entry) -> 
       @descend(folder, path, visit)
     }
 
-    _ = @stamp(folder)  // Something may have left it while it was being listed.
+    // Something may have left it while it was being listed.
+    if @read_stamp(folder) is some(stamp) and @is_recent(stamp) { @note_change() }
   }
 }
 
@@ -105,7 +116,7 @@ fn Walk.list(
   for name in names {
     some(some(metadata)) = @attempt(() => file_details.metadata_in(parent, name)) else continue
     if metadata.kind is not :folder { continue }
-    @note_change(desk.stamp_of(metadata))
+    if @is_recent(desk.stamp_of(metadata)) { @note_change() }
     if visit(Entry { parent, parent_path, name, metadata }) {
       wanted.push(Subfolder { name, inode: Inode.of(metadata) })
     }
@@ -118,22 +129,27 @@ fn Walk.open(edit self, parent: io.Folder, path: Str) -> io.Folder? {
   @attempt(() => parent.subfolder(path))
 }
 
-fn Walk.stamp(edit self, folder: io.Folder) -> Stamp? {
-  stamp = desk.stamp_of(try @attempt(() => file_details.metadata_of(folder)))
-  @note_change(stamp)
-  stamp
+fn Walk.read_stamp(edit self, folder: io.Folder) -> Stamp? {
+  @attempt(() => desk.stamp_of(file_details.metadata_of(folder)))
 }
 
-// Every look at the disk goes through this, so that no failure is lost.
+// Every look at the disk goes through this, so that no failure is lost. A folder that has gone is a
+// change, and any other failure leaves the walk incomplete.
 fn Walk.attempt<T: Owned>(edit self, look: fn() -> T fails io.Error) -> T? {
   some(look()) catch e {
-    if desk.means_gone(e) { @doubts += 1 } else { @is_complete = false }
+    if desk.means_gone(e) { @note_change() } else { @is_complete = false }
     none
   }
 }
 
-fn Walk.note_change(edit self, stamp: Stamp) {
-  if stamp.changed.moment() + stamp.blind_time() >= @started { @doubts += 1 }
+// Whether the folder may have changed since the walk started.
+fn Walk.is_recent(self, stamp: Stamp) -> Bool {
+  stamp.changed.moment() + stamp.blind_time() >= @started
+}
+
+fn Walk.note_change(edit self) {
+  @is_stage_still = false
+  @is_case_still = false
 }
 
 // `read_folder` would open the folder again, which slows the whole walk. So would the disk's order.
