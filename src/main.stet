@@ -21,10 +21,10 @@ claim before io.save_with(path, _, _) { last saving.may_replace(path) returned t
 
 // Counts case folders while people move them between stages.
 type Command =
-  | count(moves: cli.File, desk: cli.File, Count)  // count the cases in each stage
+  | count(moves: cli.File, desk: cli.File, CountOptions)  // count the cases in each stage
   | plan(moves: cli.File)  // show the order in which the stages would be listed
 
-data Count {
+data CountOptions {
   sweeps: survey.Sweeps = 6,          // how many sweeps to allow for the desk to settle
   save: cli.File? = none,             // write this survey's roll
   since: cli.File? = none,            // say what has changed since this roll
@@ -33,7 +33,7 @@ data Count {
 
 Command is cli.Cli
 
-Count is cli.Cli {
+CountOptions is cli.Cli {
   save as "--save ROLL", since as "--since ROLL", subtotals as "--subtotal LABEL=STAGE,..."
 }
 
@@ -56,21 +56,21 @@ fn run(command: Command) -> u8 {
   }
 }
 
-fn count(moves: Workflow, top: Path, options: Count) -> u8 {
+fn count(moves: Workflow, top: Path, options: CountOptions) -> u8 {
   // Settled or not, the survey is searched for copies, and both are reported, before any changes.
   claim if succeeds {
     last plan.make(moves) returned stages
       and last subtotals.parse(_, stages) returned groups
-      and last survey.run(stages, options.sweeps) returned findings
+      and last survey.run(stages, options.sweeps) returned surveyed
       and last duplicates.find(stages, searched) returned copied
-      and identical(searched, findings.census)
+      and identical(searched, surveyed.census)
       and if options.since is none {
-        io.printed() == report.of_survey(stages, findings, groups) + report.of_duplicates(copied)
+        io.printed() == report.of_survey(stages, surveyed, groups) + report.of_duplicates(copied)
           and result == if copied.is_empty() { 0 } else { 1 }
       } else {
         last changes.compare returned comparison
           and io.printed()
-            == report.of_survey(stages, findings, groups)
+            == report.of_survey(stages, surveyed, groups)
               + report.of_duplicates(copied)
               + report.of_comparison(comparison)
           and result == if copied.is_empty() and not comparison.needs_attention() { 0 } else { 1 }
@@ -80,9 +80,9 @@ fn count(moves: Workflow, top: Path, options: Count) -> u8 {
   // The comparison's "now" is the Total.
   claim every names: List<Text> {
     if succeeds and options.since is not none {
-      last survey.run returned findings
+      last survey.run returned surveyed
         and last changes.compare returned comparison
-        and if findings.census.is_roll_call(names) { comparison.now == names.size }
+        and if surveyed.census.is_roll_call(names) { comparison.now == names.size }
     }
   }
 
@@ -100,9 +100,9 @@ fn count(moves: Workflow, top: Path, options: Count) -> u8 {
   // The roll is that survey's, whatever the subtotals are.
   claim before saving.save(_, rows, _, _) {
     last plan.make(moves) returned stages
-      and last survey.run(stages, options.sweeps) returned findings
+      and last survey.run(stages, options.sweeps) returned surveyed
       and last roll_of(stages, rolled, top) returned rows
-      and identical(rolled, findings)
+      and identical(rolled, surveyed)
   }
 
   // There's no report unless the roll has been saved.
@@ -112,13 +112,14 @@ fn count(moves: Workflow, top: Path, options: Count) -> u8 {
   groups = subtotals.parse(options.subtotals.map(request => request.text()), stages)
   old_rows = options.since.map(file => roll_csv.parse(io.read(file.path())))
   with Desk = desk.open(top) {
-    findings = survey.run(stages, options.sweeps)
-    copied = duplicates.find(stages, findings.census)
-    var text = report.of_survey(stages, findings, groups) + report.of_duplicates(copied)
+    surveyed = survey.run(stages, options.sweeps)
+    copied = duplicates.find(stages, surveyed.census)
+    var text = report.of_survey(stages, surveyed, groups) + report.of_duplicates(copied)
     var needs_attention = not copied.is_empty()
 
+    needs_roll = options.since is not none or options.save is not none
+    new_rows = if needs_roll { roll_of(stages, surveyed, top) } else { [] }
     if old_rows is some(rows) {
-      new_rows = roll_of(stages, findings, top)
       comparison = changes.compare(
         rows,
         new_rows,
@@ -130,22 +131,20 @@ fn count(moves: Workflow, top: Path, options: Count) -> u8 {
     }
 
     // This comes before the report, since there's none if the roll can't be saved.
-    if options.save is some(file) {
-      saving.save(file.path(), roll_of(stages, findings, top), top, stages)
-    }
+    if options.save is some(file) { saving.save(file.path(), new_rows, top, stages) }
 
     io.write_stdout(text)
     if needs_attention { attention_needed } else { 0 }
   }
 }
 
-fn roll_of(stages: [plan.Stage], findings: survey.Survey, top: Path) -> List<roll.Row> {
+fn roll_of(stages: [plan.Stage], surveyed: survey.Survey, top: Path) -> List<roll.Row> {
   claim every names: List<Text> {
-    if succeeds and findings.census.is_roll_call(names) { roll.is_roll_call(result, names) }
+    if succeeds and surveyed.census.is_roll_call(names) { roll.is_roll_call(result, names) }
   }
 
   stat = io.stat(top) else fail io.error(top, :missing)
-  roll.of_census(stages, findings.census, stat.device)
+  roll.of_census(stages, surveyed.census, stat.device)
 }
 
 fn read_moves(path: Path) -> Workflow { workflow.parse(io.read_text(path)) }

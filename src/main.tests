@@ -65,7 +65,7 @@ test "there's no count if a stage is missing" with scenarios {
 }
 
 test "six sweeps are allowed, unless the user says otherwise" {
-  options = Count {}
+  options = CountOptions {}
   expect options.sweeps == 6
 }
 

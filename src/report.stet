@@ -5,7 +5,7 @@ import ./census { Census, Count }
 import ./changes { Comparison, Event }
 import ./duplicates { Duplicate }
 import ./plan { Stage }
-import ./subtotals { Subtotal }
+import ./subtotals { Subtotal, total_label }
 import ./survey { Survey }
 
 const unsettled_warning = """
@@ -64,7 +64,7 @@ fn count_rows(stages: [Stage], seen: Census, subtotals: [Subtotal]) -> List<List
     rows.push([stage.name, count_text(census.count_in(at, cases))])
   }
 
-  rows.push(["Total", "{cases.size}"])
+  rows.push([total_label, "{cases.size}"])
   for subtotal in subtotals {
     // The table would drop a direction mark, where the list of copies replaces it.
     label = printf.replace_control_chars(subtotal.label)

@@ -99,9 +99,9 @@ test "whatever staff do, the survey agrees with the desk's history" (
   sweeps = 2 + extra_sweeps
   var desk = desk_with(habits, start, script(start, steps))
   with Desk = edit desk {
-    findings = survey.run(stages, sweeps)
-    folders = findings.census.folders
-    cases = findings.census.cases()
+    surveyed = survey.run(stages, sweeps)
+    folders = surveyed.census.folders
+    cases = surveyed.census.cases()
 
     // A folder can only be missed by dodging every sweep.
     for folder in start {
@@ -111,7 +111,7 @@ test "whatever staff do, the survey agrees with the desk's history" (
     }
 
     // A settled survey is exactly right for one moment.
-    if findings.is_settled {
+    if surveyed.is_settled {
       expect Desk.history.any(state => {
         state.size == folders.size
           and Set.of(state.map(each => each.name)).size == cases.size
@@ -126,7 +126,7 @@ test "whatever staff do, the survey agrees with the desk's history" (
     }
 
     // Duplicates are different folders that existed at the same time.
-    for duplicate in duplicates.find(stages, findings.census) {
+    for duplicate in duplicates.find(stages, surveyed.census) {
       inodes = duplicate.folders.map(folder => folder.identity.inode.number)
       expect Desk.history.any(state => state.count(each => inodes.has(each.inode)) == inodes.size)
     }
@@ -267,8 +267,8 @@ test "an unsettled survey's ranges are just as wide as its listings call for" (
 
   var desk = desk_with(habits, start, never_settling(script(start, steps)))
   with Desk = edit desk {
-    findings = survey.sweep_until_settled(stages, 2 + extra_sweeps)
-    expect not findings.is_settled
+    surveyed = survey.sweep_until_settled(stages, 2 + extra_sweeps)
+    expect not surveyed.is_settled
 
     var glimpses = List<Glimpse>()
     for call in Desk.list.calls {
@@ -283,7 +283,7 @@ test "an unsettled survey's ranges are just as wide as its listings call for" (
     }
 
     model = possible_stages(glimpses)
-    cases = findings.census.cases().values()
+    cases = surveyed.census.cases().values()
     expect cases.size == model.size
     for at in 0..stages.size {
       expect census.count_in(at, cases) == census.Count {

@@ -3,6 +3,9 @@
 //     in progress=screened,offered
 import ./plan { Stage }
 
+// The label of the row that counts every case, which no subtotal may take.
+pub const total_label = "Total"
+
 // `stages` are positions in the plan.
 pub data Subtotal { label: Text, stages: Set<Size> }
 
@@ -48,7 +51,7 @@ fn parse_one(request: Str, stages: [Stage], earlier: [Subtotal]) -> Subtotal {
   (head, some(list)) = request.cut('=') else fail Mistake.no_equals
   label = head.trim()
   if label.is_empty() { fail Mistake.empty_label }
-  is_taken = label == "Total"
+  is_taken = label == total_label
     or stages.any(stage => stage.name == label)
     or earlier.any(subtotal => subtotal.label == label)
   if is_taken { fail Mistake.taken_label(label) }
