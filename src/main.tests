@@ -15,6 +15,41 @@ fn refusal(message: Str) -> CommandResult {
   CommandResult { exit_code: 2, stderr: "headcount: {message}\n" }
 }
 
+fn add_cases(paths: [Str]) {
+  for path in paths { write_file("desk/{path}/cv.txt", "") }
+}
+
+const four_cases: List<Str> = ["received/ada", "received/bo", "screened/cy", "offered/di"]
+const four_counted = "received  2\nscreened  1\noffered   1\nTotal     4\n"
+
+const header = "case,stage,folder\n"
+
+// The exit code, and what follows the usual report.
+fn since(rows: Str) -> (Int, Text) {
+  write_file("roll.csv", header + rows)
+  usual = run_command("count moves desk").stdout
+  result = run_command("count moves desk --since roll.csv")
+  expect result.stderr == ""
+  (
+    result.exit_code,
+    result.stdout.strip_prefix("{usual}\n") else panic("the usual report is first"),
+  )
+}
+
+// The test runs once for each of the command's calls to the disk, with that call failing. The
+// command mustn't make more than `max_calls`, or some would be left out.
+fn run_with_each_disk_error(command: Str, max_calls: Int) -> CommandResult {
+  calls_before_failure = each(0..=max_calls)
+  main_host().edit_disk(disk => { disk.failing_calls = [calls_before_failure] })
+  result = run_command(command)
+  main_host().edit_disk(disk => {
+    if calls_before_failure == max_calls { expect disk.failing_calls.size == 1 }
+    disk.failing_calls = []
+  })
+
+  result
+}
+
 test "plan shows the order and the revisits" with scenarios {
   with_tool(() => {
     expect run_command("plan moves")
@@ -37,15 +72,10 @@ test "moves that can't be used are refused" with scenarios {
   })
 }
 
-fn add_cases(paths: [Str]) {
-  for path in paths { write_file("desk/{path}/cv.txt", "") }
-}
-
 test "count shows each stage and the total" with scenarios {
   with_tool(() => {
-    add_cases(["received/ada", "received/bo", "screened/cy", "offered/di"])
-    expect run_command("count moves desk")
-      == CommandResult { stdout: "received  2\nscreened  1\noffered   1\nTotal     4\n" }
+    add_cases(four_cases)
+    expect run_command("count moves desk") == CommandResult { stdout: four_counted }
   })
 }
 
@@ -118,14 +148,11 @@ test "a desk that doesn't settle gets a warning, and its copies are still report
   })
 }
 
-const header = "case,stage,folder\n"
-
 test "--save writes the roll, and nothing else" with scenarios {
   with_tool(() => {
     add_cases(["received/ada", "received/King, Bo", "screened/cy", "offered/di"])
     names = io.list_names(".")
-    expect run_command("count moves desk --save desk.csv")
-      == CommandResult { stdout: "received  2\nscreened  1\noffered   1\nTotal     4\n" }
+    expect run_command("count moves desk --save desk.csv") == CommandResult { stdout: four_counted }
     expect read_file("desk.csv")
       == "{header}\"King, Bo\",received,\nada,received,\ncy,screened,\ndi,offered,\n"
     expect io.list_names(".").filter(name => name != "desk.csv") == names
@@ -182,18 +209,6 @@ test "two surveys can save to one roll at the same time" with scenarios {
     add_cases(["received/ada", "screened/bo"])
     scenarios.check_concurrent("count moves desk --save roll", "count others desk --save roll")
   })
-}
-
-// The exit code, and what follows the usual report.
-fn since(rows: Str) -> (Int, Text) {
-  write_file("roll.csv", header + rows)
-  usual = run_command("count moves desk").stdout
-  result = run_command("count moves desk --since roll.csv")
-  expect result.stderr == ""
-  (
-    result.exit_code,
-    result.stdout.strip_prefix("{usual}\n") else panic("the usual report is first"),
-  )
 }
 
 test "one file is read and then saved, even with exit code 1" with scenarios {
@@ -542,7 +557,8 @@ test "a roll with CR line ends may have a line feed in a name" with scenarios {
 test "a stage that would make a line a comment is refused" with scenarios {
   with_tool(() => {
     write_file("moves", "received -> screened\nscreened -> #2 interview\n#2 interview -> offered\n")
-    add_cases(["received/ada", "received/bo", "screened/cy", "offered/di", "#2 interview/ed"])
+    add_cases(four_cases)
+    add_cases(["#2 interview/ed"])
     expect run_command("count moves desk") == refusal(
       "line 2 of the moves: a stage can't begin with #, and a comment takes a whole line"
     )
@@ -569,9 +585,6 @@ test "a name may have a dash or a later #, and a comment may have anything" with
     expect run_command("plan moves") == CommandResult { stdout }
   })
 }
-
-const four_cases: List<Str> = ["received/ada", "received/bo", "screened/cy", "offered/di"]
-const four_counted = "received  2\nscreened  1\noffered   1\nTotal     4\n"
 
 fn not_a_roll(path: Str) -> CommandResult {
   refusal("the roll can't be saved to {path}, which isn't a roll")
@@ -695,15 +708,7 @@ test "a disk error at any point doesn't get another file replaced" with scenario
     write_file("moves", "received")
     add_cases(["received/ada"])
     write_file("notes", "Call bo.")
-    calls_before_failure = each(0..=80)
-    main_host().edit_disk(disk => { disk.failing_calls = [calls_before_failure] })
-    result = run_command("count moves desk --save notes")
-    main_host().edit_disk(disk => {
-      // So none was left out.
-      if calls_before_failure == 80 { expect disk.failing_calls.size == 1 }
-      disk.failing_calls = []
-    })
-
+    result = run_with_each_disk_error("count moves desk --save notes", 80)
     expect result.exit_code == 2 and result.stdout == ""
     expect read_file("notes") == "Call bo."
   })
@@ -739,14 +744,7 @@ test "a search that may not open a case says so, and the roll is still saved" wi
 
 test "whichever call to the disk fails, bo is never called plainly gone" with scenarios {
   with_bo_lost(() => {
-    calls_before_failure = each(0..=200)
-    main_host().edit_disk(disk => { disk.failing_calls = [calls_before_failure] })
-    result = run_command("count moves desk --since roll.csv")
-    main_host().edit_disk(disk => {
-      if calls_before_failure == 200 { expect disk.failing_calls.size == 1 }  // None was left out.
-      disk.failing_calls = []
-    })
-
+    result = run_with_each_disk_error("count moves desk --since roll.csv", 200)
     if result.exit_code == 2 {
       expect result.stdout == ""
     } else {
