@@ -3,10 +3,6 @@ import system { FileTime }
 import ./census { Sighting }
 import ./desk { Desk, Stamp }
 import ./identity { Identity, Inode }
-import ./plan { Stage }
-import ./workflow
-
-pub fn stages_of(moves: Str) -> List<Stage> { plan.make(workflow.parse(moves)) }
 
 // Stages are named by numbers, from "0".
 pub data Placed { name: Text, inode: Int, stage: Int }

@@ -1,8 +1,4 @@
-import ./identity { Inode }
-
-fn seen(name: Str, inode: Int, born: Int = 0) -> Sighting {
-  Sighting { name, identity: Identity { inode: Inode { device: 1, number: inode }, born } }
-}
+import ./samples { seen }
 
 // The total, and then each stage's range.
 fn counted(sweeps: [List<List<Sighting>>]) -> Text {

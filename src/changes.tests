@@ -1,16 +1,10 @@
 import ./identity { Identity, Inode }
 import ./plan
 import ./report
-import ./roll { LastingIdentity, LastingInode }
+import ./samples { on_roll }
 import ./workflow
 
-fn row(name: Str, stage: Str, inode: Int) -> Row {
-  Row {
-    name,
-    stage,
-    folder: LastingIdentity { inode: LastingInode { disk: 1, number: inode }, born: 9 },
-  }
-}
+fn row(name: Str, stage: Str, inode: Int) -> Row { Row { name, stage, folder: on_roll(inode) } }
 
 fn compared(before: [Row], now: [Row]) -> Comparison {
   moves = workflow.parse("received -> hired")

@@ -1,4 +1,5 @@
-import ./busy_desk { Action, BusyDesk, Placed, during, stages_of }
+import ./busy_desk { Action, BusyDesk, Placed, during }
+import ./samples { stages_of }
 
 fn ada(inode: Int, stage: Int) -> Placed { Placed { name: "ada", inode, stage } }
 

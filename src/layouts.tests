@@ -1,6 +1,6 @@
 // The allowed moves of generated desks. Tests judge a move by these, and not by the plan.
-import ./busy_desk { stages_of }
 import ./plan { Stage }
+import ./samples { stages_of }
 
 // A stage's number, which is also its name. It needn't be its position in the plan.
 pub type Place = Int where 0 <= it <= 4
@@ -18,7 +18,7 @@ pub type Link = (Place, Arrow, Place)
 // from.
 pub type Layout = chain | chain_with_return | hiring | drawn(List<Link>)
 
-fn Layout.links(self) -> List<Link> {
+pub fn Layout.links(self) -> List<Link> {
   match self {
     :chain => [(0, :forward, 1), (1, :forward, 2), (2, :forward, 3), (3, :forward, 4)]
     :chain_with_return => [(0, :forward, 1), (1, :forward, 2), (2, :forward, 3), (3, :both, 4)]
@@ -37,10 +37,12 @@ fn Layout.links(self) -> List<Link> {
   }
 }
 
-pub fn Layout.stages(self) -> List<Stage> {
-  lines = @links().map(((earlier, arrow, later)) => "{earlier} {arrow.spelling} {later}\n")
-  stages_of(lines.join("") + "0\n1\n2\n3\n4")
+// The links, as lines in a file of moves.
+pub fn Layout.moves(self) -> Text {
+  @links().map(((earlier, arrow, later)) => "{earlier} {arrow.spelling} {later}\n").join("")
 }
+
+pub fn Layout.stages(self) -> List<Stage> { stages_of(@moves() + "0\n1\n2\n3\n4") }
 
 // Where one forward move can take a case.
 pub fn Layout.next(self, from: Int) -> List<Place> {

@@ -1,14 +1,12 @@
-import ./roll { LastingInode, Row }
+import ./roll { Row }
+import ./samples { on_roll }
 
 // A name, and a folder's inode if it has an identity.
 fn cases_of(folders: [(Str, Int?)]) -> List<Case> {
   roll.cases(folders.map(((name, inode)) => Row {
     name,
     stage: "received",
-    folder: inode.map(number => LastingIdentity {
-      inode: LastingInode { disk: 1, number },
-      born: 9,
-    }),
+    folder: inode.map(on_roll),
   }))
 }
 
@@ -30,7 +28,7 @@ test "two cases without identities don't share a folder" {
 type Name = ada | bo | cy | di
 type InodeNumber = Int where 0 <= it <= 5
 
-// The ticket's three rounds, done slowly.
+// Pairs cases slowly, in README.md's three rounds: by folder and name, by folder, and by name.
 fn slow_pairs(before: [Case], now: [Case]) -> List<Pair> {
   var pairs = List<Pair>()
   for (needs_folder, needs_name) in [(true, true), (true, false), (false, true)] {

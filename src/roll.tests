@@ -1,10 +1,6 @@
-import ./busy_desk { stages_of }
 import ./census { Sighting }
 import ./roll_csv
-
-fn seen(name: Str, inode: Int, born: Int? = 9) -> Sighting {
-  Sighting { name, identity: Identity { inode: Inode { device: 1, number: inode }, born } }
-}
+import ./samples { seen, stages_of }
 
 fn saved(listings: [List<Sighting>], desk_device: Int = 7) -> List<u8> {
   roll_csv.encode(of_census(stages_of("z -> y -> x"), Census.of(listings), desk_device))

@@ -1,4 +1,4 @@
-import ./layouts { Link, Place }
+import ./layouts { Layout, Link }
 
 fn routes_of(moves: Str) -> Routes {
   allowed = workflow.parse(moves)
@@ -18,13 +18,12 @@ test "one chain is enough, and so is one old stage that's no longer named" {
 }
 
 test "a move is allowed just if a chain of arrows leads there" (drawn: List<Link>) {
-  links = drawn.filter(((earlier, _, later)) => earlier < later)
-  lines = links.map(((earlier, arrow, later)) => "{earlier} {arrow.spelling} {later}\n")
-  var routes = routes_of(lines.join("") + "4\n3\n2\n1\n0")
+  layout = Layout.drawn(drawn)
+  var routes = routes_of(layout.moves() + "4\n3\n2\n1\n0")
   for start in 0..5 {
     var reached = Set.of([start])
     for _ in 0..5 {
-      for (earlier, arrow, later) in links {
+      for (earlier, arrow, later) in layout.links() {
         if arrow != :back and reached.has(earlier) { reached.add(later) }
         if arrow != :forward and reached.has(later) { reached.add(earlier) }
       }

@@ -1,6 +1,6 @@
 import system { FakeDisk }
 import unix { FileIdentity }
-import ./busy_desk { stages_of }
+import ./samples { stages_of }
 import ./staff { Staff, add_folders }
 
 with Fs, Disk, FileInfo, FileControl = FakeDisk.new()

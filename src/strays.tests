@@ -1,8 +1,8 @@
 import system { FakeDisk }
 import tasks
 import unix { FileIdentity, FileInfo }
-import ./busy_desk { stages_of }
 import ./roll { Row }
+import ./samples { stages_of }
 import ./staff { Deed, Staff, add_folders, identity_at }
 
 with Fs, Disk, FileInfo, FileControl = FakeDisk.new()

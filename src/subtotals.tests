@@ -1,4 +1,4 @@
-import ./busy_desk { stages_of }
+import ./samples { stages_of }
 
 // The plan's order is received, on hold, a=b, which isn't the order in which they're first named.
 fn parsed(requests: [Text]) -> List<Subtotal> {

@@ -1,7 +1,8 @@
 import system { FileTime }
-import ./busy_desk { BusyDesk, DiskClock, Placed, during, stages_of }
+import ./busy_desk { BusyDesk, DiskClock, Placed, during }
 import ./census { Folder }
 import ./identity { Inode }
+import ./samples { stages_of }
 
 fn ada_in(stage: Int) -> Placed { Placed { name: "ada", inode: 1, stage } }
 
