@@ -5,6 +5,8 @@ import ./samples { stages_of }
 // A stage's number, which is also its name. It needn't be its position in the plan.
 pub type Place = Int where 0 <= it <= 4
 
+pub const all_places: [Place; 5] = [0, 1, 2, 3, 4]
+
 pub table Arrow | spelling: Str {
   forward       | "->"
   back          | "<-"

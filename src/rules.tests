@@ -3,23 +3,60 @@ import ./busy_desk { Action, BusyDesk, DiskClock, Placed, during }
 import ./census
 import ./desk { Desk }
 import ./duplicates
-import ./layouts { Layout, Place }
+import ./layouts { Layout, Place, all_places }
 import ./plan { Stage }
 import ./survey
 
 type Small = Int where 0 <= it <= 3
 type Name = ada | bo | cy
 
+// A desk of four cases before staff act, how its disk behaves, and how long its survey may go on.
+data Setup {
+  layout: Layout,
+  places: [Place; 4],
+  clock: DiskClock,
+  lists_passers_by: Bool,
+  extra_sweeps: Small,
+}
+
+fn Setup.sweeps(self) -> survey.Sweeps { 2 + @extra_sweeps }
+
+fn Setup.folders(self) -> List<Placed> {
+  List.filled_by(4, inode => Placed { name: "case {inode}", inode, stage: @places[inode] })
+}
+
+// The second folder is a copy of the first, unless they're in one stage and so can't share a name.
+fn Setup.folders_with_a_copy(self) -> List<Placed>? {
+  if @places[0] == @places[1] { return none }
+  var folders = @folders()
+  folders[1].name = folders[0].name
+  folders
+}
+
+fn Setup.desk(self, start: [Placed], actions: [List<Action>]) -> BusyDesk {
+  var desk = BusyDesk(start, actions)
+  desk.clock = @clock
+  desk.lists_passers_by = @lists_passers_by
+  desk
+}
+
 // `pause` is the number of the survey's calls that go by first. `folder` is an inode.
-data Step { pause: Small, folder: Small, deed: Deed }
-type Deed = drag(to: Place) | duplicate(to: Place) | rename(Name) | delete
+data Step { pause: Small, folder: Small, handling: Handling }
+type Handling = drag(to: Place) | duplicate(to: Place) | rename(Name) | delete
+
+// A step's pause and folder, and where that's dragged to.
+type Drag = (Small, Small, Place)
+
+fn steps_of(drags: [Drag]) -> List<Step> {
+  drags.map(((pause, folder, to)) => Step { pause, folder, handling: :drag(to) })
+}
 
 fn script(start: [Placed], steps: [Step]) -> List<List<Action>> {
   var folders = copy start, actions = List<(Int, Action)>(), call = 0
   for number, step in steps {
     call += step.pause
     edit folder = folders[step.folder]
-    action: Action = match step.deed {
+    action: Action = match step.handling {
       :drag(stage) => {
         folder.stage = stage
         :put(folder)
@@ -51,23 +88,9 @@ fn never_settling(take actions: List<List<Action>>) -> List<List<Action>> {
   actions
 }
 
-fn four_cases(stages: [Place; 4]) -> List<Placed> {
-  List.filled_by(4, inode => Placed { name: "case {inode}", inode, stage: stages[inode] })
-}
-
-// The ways in which disks differ.
-data Habits { clock: DiskClock, lists_passers_by: Bool }
-
-fn desk_with(habits: Habits, start: [Placed], actions: [List<Action>]) -> BusyDesk {
-  var desk = BusyDesk(start, actions)
-  desk.clock = habits.clock
-  desk.lists_passers_by = habits.lists_passers_by
-  desk
-}
-
 // The places that are chosen for a subtotal, as their positions in the plan.
 fn group_of(stages: [Stage], is_chosen: [Bool; 5]) -> Set<Size> {
-  Set.of([0, 1, 2, 3, 4].filter(place => is_chosen[place]).map(place => position(stages, place)))
+  Set.of(all_places.filter(place => is_chosen[place]).map(place => position(stages, place)))
 }
 
 fn position(stages: [Stage], place: Int) -> Size {
@@ -88,24 +111,19 @@ fn dodges(layout: Layout, history: [List<Placed>], start: Placed) -> Int? {
 }
 
 test "whatever staff do, the survey agrees with the desk's history" (
-  layout: Layout,
-  habits: Habits,
-  places: [Place; 4],
+  setup: Setup,
   steps: List<Step>,
-  extra_sweeps: Small,
 ) {
-  start = four_cases(places)
-  stages = layout.stages()
-  sweeps = 2 + extra_sweeps
-  var desk = desk_with(habits, start, script(start, steps))
-  with Desk = edit desk {
-    surveyed = survey.run(stages, sweeps)
+  start = setup.folders()
+  stages = setup.layout.stages()
+  with Desk = setup.desk(start, script(start, steps)) {
+    surveyed = survey.run(stages, setup.sweeps())
     folders = surveyed.census.folders
     cases = surveyed.census.cases()
 
     // A folder can only be missed by dodging every sweep.
     for folder in start {
-      if dodges(layout, Desk.history, folder) is some(count) and count < sweeps {
+      if dodges(setup.layout, Desk.history, folder) is some(count) and count < setup.sweeps() {
         expect folders.any((identity, _) => identity.inode.number == folder.inode)
       }
     }
@@ -134,31 +152,27 @@ test "whatever staff do, the survey agrees with the desk's history" (
 }
 
 test "if cases only move forward, the total is exact and the ranges all hold at one moment" (
-  layout: Layout,
-  habits: Habits,
-  places: [Place; 4],
+  setup: Setup,
   moves: List<(Small, Small, Small)>,
-  extra_sweeps: Small,
   is_chosen: [Bool; 5],
 ) {
-  start = four_cases(places)
-  var reached = places, steps = List<Step>()
+  start = setup.folders()
+  var reached = setup.places, steps = List<Step>()
   for (pause, folder, choice) in moves {
-    ways = layout.next(reached[folder])
+    ways = setup.layout.next(reached[folder])
     if ways.is_empty() { continue }
     reached[folder] = ways[choice % ways.size]
-    steps.push(Step { pause, folder, deed: :drag(reached[folder]) })
+    steps.push(Step { pause, folder, handling: :drag(reached[folder]) })
   }
 
-  var desk = desk_with(habits, start, script(start, steps))
-  with Desk = edit desk {
-    stages = layout.stages()
-    cases = survey.run(stages, 2 + extra_sweeps).census.cases().values()
+  with Desk = setup.desk(start, script(start, steps)) {
+    stages = setup.layout.stages()
+    cases = survey.run(stages, setup.sweeps()).census.cases().values()
     expect cases.size == 4
     subtotal = census.count_among(group_of(stages, is_chosen), cases)
     expect Desk.history.any(state => {
       subtotal.low <= state.count(folder => is_chosen[folder.stage]) <= subtotal.high
-        and [0, 1, 2, 3, 4].all(stage => {
+        and all_places.all(stage => {
           count = census.count_in(position(stages, stage), cases)
           count.low <= state.count(folder => folder.stage == stage) <= count.high
         })
@@ -167,57 +181,46 @@ test "if cases only move forward, the total is exact and the ranges all hold at 
 }
 
 test "cases that never share a name are counted apart, however names change hands" (
-  layout: Layout,
-  habits: Habits,
-  places: [Place; 4],
+  setup: Setup,
   renames: List<(Small, Small, Small)>,
-  extra_sweeps: Small,
 ) {
   // Each case is renamed once at most, to the one name that's free, and may move on as well.
-  start = four_cases(places)
+  start = setup.folders()
   var free = "spare", renamed = Set<Int>(), actions = List<(Int, Action)>()
   var call = 5 * each(0..12)
   for (pause, inode, choice) in renames {
     if not renamed.add(inode) { continue }
     call += pause
     name = replace(edit free, start[inode].name)
-    stage = layout.next(places[inode]).get(choice) else places[inode]
+    stage = setup.layout.next(start[inode].stage).get(choice) else start[inode].stage
     actions.push((call, :put(Placed { name, inode, stage })))
   }
 
-  with Desk = desk_with(habits, start, never_settling(during(actions))) {
-    cases = survey.run(layout.stages(), 2 + extra_sweeps).census.cases()
+  with Desk = setup.desk(start, never_settling(during(actions))) {
+    cases = survey.run(setup.layout.stages(), setup.sweeps()).census.cases()
     expect cases.count((name, _) => name != "restless") == 4
   }
 }
 
-// The stage that a folder is in, as its position in the plan.
-fn position_of(stages: [Stage], state: [Placed], folder: Placed) -> Size {
-  now = state.first_where(each => each.inode == folder.inode) else panic("nothing is deleted")
-  position(stages, now.stage)
+fn place_in(state: [Placed], folder: Placed) -> Int {
+  state.first_where(each => each.inode == folder.inode)?.stage else panic("nothing is deleted")
 }
 
 test "when cases move back too, the ranges agree with where they really were" (
-  layout: Layout,
-  habits: Habits,
-  places: [Place; 4],
-  moves: List<(Small, Small, Place)>,
-  extra_sweeps: Small,
+  setup: Setup,
+  drags: List<Drag>,
 ) {
-  start = four_cases(places)
-  stages = layout.stages()
-  sweeps = 2 + extra_sweeps
-  steps = moves.map(((pause, folder, to)) => Step { pause, folder, deed: :drag(to) })
-  var desk = desk_with(habits, start, script(start, steps))
-  with Desk = edit desk {
-    cases = survey.run(stages, sweeps).census.cases()
-    counts = List.filled_by(stages.size, at => census.count_in(at, cases.values()))
+  start = setup.folders()
+  stages = setup.layout.stages()
+  with Desk = setup.desk(start, script(start, steps_of(drags))) {
+    cases = survey.run(stages, setup.sweeps()).census.cases()
+    counts = all_places.map(place => census.count_in(position(stages, place), cases.values()))
     history = copy Desk.history
 
     // A case that never left a stage is certain there, and one that never came to it isn't.
-    for at, count in counts {
-      stayed = start.count(folder => history.all(state => position_of(stages, state, folder) == at))
-      came = start.count(folder => history.any(state => position_of(stages, state, folder) == at))
+    for place, count in counts {
+      stayed = start.count(folder => history.all(state => place_in(state, folder) == place))
+      came = start.count(folder => history.any(state => place_in(state, folder) == place))
       expect stayed <= count.low <= came
     }
 
@@ -225,15 +228,11 @@ test "when cases move back too, the ranges agree with where they really were" (
     expect cases.size <= 4
 
     // At one moment, the ranges are all right but for the cases that moved back.
-    steady = start.filter(folder => dodges(layout, history, folder) == 0)
-    expect history.any(
-      state => List
-        .filled_by(stages.size, at => {
-          there = steady.count(folder => position_of(stages, state, folder) == at)
-          counts[at].low - (4 - steady.size) <= there <= counts[at].high
-        })
-        .all(holds => holds)
-    )
+    steady = start.filter(folder => dodges(setup.layout, history, folder) == 0)
+    expect history.any(state => all_places.all(place => {
+      there = steady.count(folder => place_in(state, folder) == place)
+      counts[place].low - (4 - steady.size) <= there <= counts[place].high
+    }))
   }
 }
 
@@ -255,19 +254,14 @@ fn possible_stages(glimpses: [Glimpse]) -> List<Set<Int>> {
 }
 
 test "an unsettled survey's ranges are just as wide as its listings call for" (
-  layout: Layout,
-  habits: Habits,
-  places: [Place; 4],
+  setup: Setup,
   steps: List<Step>,
-  extra_sweeps: Small,
   is_chosen: [Bool; 5],
 ) {
-  start = four_cases(places)
-  stages = layout.stages()
-
-  var desk = desk_with(habits, start, never_settling(script(start, steps)))
-  with Desk = edit desk {
-    surveyed = survey.sweep_until_settled(stages, 2 + extra_sweeps)
+  start = setup.folders()
+  stages = setup.layout.stages()
+  with Desk = setup.desk(start, never_settling(script(start, steps))) {
+    surveyed = survey.sweep_until_settled(stages, setup.sweeps())
     expect not surveyed.is_settled
 
     var glimpses = List<Glimpse>()
@@ -301,24 +295,16 @@ test "an unsettled survey's ranges are just as wide as its listings call for" (
 }
 
 test "a copied case counts once, and is reported unless one of its folders moves back" (
-  layout: Layout,
-  habits: Habits,
-  places: [Place; 4],
-  moves: List<(Small, Small, Place)>,
-  extra_sweeps: Small,
+  setup: Setup,
+  drags: List<Drag>,
 ) {
-  if places[0] == places[1] { return }  // One stage can't have two folders of one name.
-  var start = four_cases(places)
-  start[1].name = "case 0"
-
-  stages = layout.stages()
-  steps = moves.map(((pause, folder, to)) => Step { pause, folder, deed: :drag(to) })
-  var desk = desk_with(habits, start, script(start, steps))
-  with Desk = edit desk {
-    seen = survey.run(stages, 2 + extra_sweeps).census
+  start = setup.folders_with_a_copy() else return
+  stages = setup.layout.stages()
+  with Desk = setup.desk(start, script(start, steps_of(drags))) {
+    seen = survey.run(stages, setup.sweeps()).census
     copied = duplicates.find(stages, seen).map(duplicate => duplicate.name)
     expect seen.cases().size <= 3
-    if start[..2].all(folder => dodges(layout, Desk.history, folder) == 0) {
+    if start[..2].all(folder => dodges(setup.layout, Desk.history, folder) == 0) {
       expect copied == ["case 0"]
     } else {
       expect copied.is_empty() or copied == ["case 0"]
@@ -327,22 +313,17 @@ test "a copied case counts once, and is reported unless one of its folders moves
 }
 
 test "a copy that the survey saw is reported, unless one of its folders moves back twice" (
-  layout: Layout,
-  places: [Place; 4],
-  moves: List<(Small, Small, Place)>,
+  setup: Setup,
+  drags: List<Drag>,
 ) {
-  if places[0] == places[1] { return }  // One stage can't have two folders of one name.
-  var start = four_cases(places)
-  start[1].name = "case 0"
+  start = setup.folders_with_a_copy() else return
+  stages = setup.layout.stages()
+  seen = with Desk = setup.desk(start, []) { survey.run(stages, setup.sweeps()).census }
 
-  stages = layout.stages()
-  seen = with Desk = BusyDesk(start, []) { survey.run(stages, 2).census }
-
-  steps = moves.map(((pause, folder, to)) => Step { pause, folder, deed: :drag(to) })
   quiet = List.filled(each(0..20), List<Action>())
-  with Desk = BusyDesk(start, quiet + script(start, steps)) {
+  with Desk = setup.desk(start, quiet + script(start, steps_of(drags))) {
     copied = duplicates.find(stages, seen).map(duplicate => duplicate.name)
-    if start[..2].all(folder => dodges(layout, Desk.history, folder) is some(0 | 1)) {
+    if start[..2].all(folder => dodges(setup.layout, Desk.history, folder) is some(0 | 1)) {
       expect copied == ["case 0"]
     }
   }
