@@ -7,6 +7,8 @@ import shutil
 import subprocess
 import time
 
+import harness
+
 FOLDERS = 5000
 MOMENTS = 10
 GONE = "  bo: gone from received"
@@ -16,19 +18,14 @@ RIGHTS = "-dac_override,-dac_read_search"
 OBEYING_MODES = ["setpriv", f"--bounding-set={RIGHTS}", f"--inh-caps={RIGHTS}"] * (os.geteuid() == 0)
 
 
-def start(desk, *options, prefix=(), **settings):
-    command = [*prefix, os.environ["PROGRAM"], "count", "moves", desk, *options]
-    return subprocess.Popen(command, stdout=subprocess.PIPE, text=True, **settings)
+def start_search(desk, **settings):
+    return harness.start(desk, "--since", f"{desk}.csv", **settings)
 
 
-def finish(run):
+def outcome(run):
     """Returns the exit code, and bo's line."""
-    lines = run.communicate(timeout=120)[0].splitlines()
-    return run.returncode, next((line for line in lines if line.startswith("  bo:")), None)
-
-
-def search(desk, **settings):
-    return start(desk, "--since", f"{desk}.csv", **settings)
+    exit_code, report = harness.finish(run)
+    return exit_code, next((line for line in report.splitlines() if line.startswith("  bo:")), None)
 
 
 def found_in(*stages):
@@ -41,20 +38,20 @@ def lose_bo(desk, crowded=None):
         os.makedirs(f"{desk}/{path}")
     for number in range(FOLDERS if crowded else 0):
         os.makedirs(f"{desk}/{crowded}/{number}/papers")
-    assert finish(start(desk, "--save", f"{desk}.csv")) == (0, None)
+    assert outcome(harness.start(desk, "--save", f"{desk}.csv")) == (0, None)
     os.rename(f"{desk}/received/bo", f"{desk}/screened/cy/bo")
 
 
 def check_one_move(desk, old, new, expected):
     began = time.monotonic()
-    assert finish(search(desk)) in found_in("screened")
+    assert outcome(start_search(desk)) in found_in("screened")
     duration = time.monotonic() - began
 
     for moment in range(MOMENTS):
-        run = search(desk)
+        run = start_search(desk)
         time.sleep(duration * moment / MOMENTS)
         os.rename(f"{desk}/{old}", f"{desk}/{new}")
-        result = finish(run)
+        result = outcome(run)
         assert result in expected, (old, new, moment, result)
         os.rename(f"{desk}/{new}", f"{desk}/{old}")
 
@@ -74,11 +71,11 @@ def check_constant_change(desk):
     clerk = multiprocessing.Process(target=bustle, args=(desk, stop), daemon=True)
     clerk.start()
     for _ in range(MOMENTS):
-        assert finish(search(desk)) in found_in("screened")
+        assert outcome(start_search(desk)) in found_in("screened")
 
     os.rename(f"{desk}/screened/cy/bo", "outside")
     for _ in range(MOMENTS):
-        assert finish(search(desk)) == (0, GONE)
+        assert outcome(start_search(desk)) == (0, GONE)
 
     stop.set()
     clerk.join()
@@ -90,8 +87,9 @@ def check_few_descriptors(desk):
     bottom = "screened/cy" + "/a" * 1500
     subprocess.check_call(["mkdir", "-p", f"{desk}/{bottom}"])
     os.rename(f"{desk}/screened/cy/bo", f"{desk}/{bottom}/bo")
-    run = search(desk, preexec_fn=lambda: resource.setrlimit(resource.RLIMIT_NOFILE, (64, 64)))
-    assert finish(run) == (1, f"{GONE}, found at {bottom}/bo")
+    limits = (64, 64)
+    run = start_search(desk, preexec_fn=lambda: resource.setrlimit(resource.RLIMIT_NOFILE, limits))
+    assert outcome(run) == (1, f"{GONE}, found at {bottom}/bo")
     subprocess.check_call(["rm", "-r", desk])
 
 
@@ -107,14 +105,13 @@ def check_locked(desk):
         ("screened/al", found_in("screened")),
     ]:
         os.chmod(f"{desk}/{path}", 0)
-        result = finish(search(desk, prefix=OBEYING_MODES))
+        result = outcome(start_search(desk, prefix=OBEYING_MODES))
         os.chmod(f"{desk}/{path}", 0o700)
         assert result in expected, (path, result)
 
 
 if __name__ == "__main__":
-    with open("moves", "w") as moves:
-        moves.write("received -> screened <-> offered")
+    harness.write_moves("received -> screened <-> offered")
 
     lose_bo("wide", "received")
     for stage in ["offered", "received"]:
@@ -127,7 +124,6 @@ if __name__ == "__main__":
     check_few_descriptors("narrow")
 
     if OBEYING_MODES and subprocess.run(" ".join(OBEYING_MODES + ["true"]), shell=True).returncode:
-        with open(os.environ["SKIP_FILE"], "w") as file:
-            file.write("root can't give up its right to open locked folders here")
+        harness.skip("root can't give up its right to open locked folders here")
     else:
         check_locked("locked")

@@ -4,30 +4,62 @@ import collections
 import multiprocessing
 import os
 import random
-import subprocess
 import time
+
+import harness
 
 STAGES = ["received", "screened", "offered"]
 CLERKS = 3
 CASES = 3000
 COPIES = 200
 
-Report = collections.namedtuple("Report", "total is_settled copied")
+# Of all the stages, of two and of one.
+SUBTOTALS = [
+    *("--subtotal", "all=" + ",".join(STAGES)),
+    *("--subtotal", "open=screened,offered"),
+    *("--subtotal", "new=received"),
+]
+
+# `rows` has each row's range by its label, and `copied` has the names of the copied cases.
+Report = collections.namedtuple("Report", "rows total is_settled copied")
 
 
 def survey(desk, *options):
-    """Returns the total, whether the desk settled, and the names of the copied cases."""
-    command = [os.environ["PROGRAM"], "count", "moves", desk, *options]
-    run = subprocess.run(command, capture_output=True, text=True, timeout=120)
-    copies = run.stdout.partition("Copied instead of moved:\n")[2].splitlines()
-    assert run.returncode == (1 if copies else 0), run
-    *counts, (total,) = [
-        [int(word) for word in line.split() if word.isdigit()]
-        for line in run.stdout.splitlines()[: len(STAGES) + 1]
-    ]
-    assert sum(count[0] for count in counts) <= total <= sum(count[-1] for count in counts), run
+    exit_code, text = harness.count(desk, *options)
+    copies = text.partition("Copied instead of moved:\n")[2].splitlines()
+    assert exit_code == (1 if copies else 0), (exit_code, text)
+
+    table = map(str.split, text.partition("\n\n")[0].splitlines())
+    cells = {label: words for label, *words in table}
+    rows = {label: (int(words[0]), int(words[-1])) for label, words in cells.items()}
+    (total,) = map(int, cells["Total"])
+    lows, highs = zip(*(rows[stage] for stage in STAGES))
+    assert sum(lows) <= total <= sum(highs), text
+
     copied = {line.split(":")[0].strip() for line in copies}
-    return Report(total, "still moving" not in run.stdout, copied)
+    return Report(rows, total, "still moving" not in text, copied)
+
+
+def hurried_survey(desk, *options):
+    return survey(desk, "--sweeps", "2", *options)
+
+
+def check_quiet(desk, total, copied=()):
+    report = survey(desk)
+    assert (report.total, report.is_settled, report.copied) == (total, True, set(copied)), report
+
+
+def reports_while(staff, take_survey):
+    """Starts the staff's processes, and takes one survey after another until they've finished."""
+    for process in staff:
+        process.start()
+
+    reports = []
+    while any(process.is_alive() for process in staff):
+        reports.append(take_survey())
+
+    assert all(process.exitcode == 0 for process in staff)
+    return reports
 
 
 def make_desk(desk, cases):
@@ -49,28 +81,20 @@ def clerk(desk, number, route, move):
         time.sleep(0.0005)
 
 
-def start_clerks(desk, route, move):
-    clerks = [
+def clerks(desk, route, move):
+    return [
         multiprocessing.Process(target=clerk, args=(desk, number, route, move))
         for number in range(CLERKS)
     ]
-    for process in clerks:
-        process.start()
-    return clerks
 
 
 def totals_while_moving(desk, route, move):
     make_desk(desk, CASES)
-    clerks = start_clerks(desk, route, move)
-    results = []
-    while any(process.is_alive() for process in clerks):
-        results.append(survey(desk, "--sweeps", "2"))
-
-    assert all(process.exitcode == 0 for process in clerks)
-    assert not all(report.is_settled for report in results), "no survey met a move"
-    assert not any(report.copied for report in results), results
-    assert survey(desk) == Report(CASES, True, set())
-    return {report.total for report in results}
+    reports = reports_while(clerks(desk, route, move), lambda: hurried_survey(desk))
+    assert not all(report.is_settled for report in reports), "no survey met a move"
+    assert not any(report.copied for report in reports), reports
+    check_quiet(desk, CASES)
+    return {report.total for report in reports}
 
 
 def copier(desk, names):
@@ -92,20 +116,17 @@ def check_copies_while_moving(desk):
             name for name in names for stage in STAGES[1:] if os.path.isdir(f"{desk}/{stage}/{name}")
         }
 
-    copying = multiprocessing.Process(target=copier, args=(desk, names))
-    copying.start()
-    staff = [copying, *start_clerks(desk, STAGES, os.rename)]
-    results = []
-    while any(process.is_alive() for process in staff):
+    def checked_survey():
         before = copied_so_far()
-        report = survey(desk, "--sweeps", "2")
+        report = hurried_survey(desk)
         assert before <= report.copied <= copied_so_far(), report
         assert report.total == CASES + COPIES, report
-        results.append(report)
+        return report
 
-    assert all(process.exitcode == 0 for process in staff)
-    assert any(report.copied and not report.is_settled for report in results), results
-    assert survey(desk) == Report(CASES + COPIES, True, set(names))
+    copying = multiprocessing.Process(target=copier, args=(desk, names))
+    reports = reports_while([copying, *clerks(desk, STAGES, os.rename)], checked_survey)
+    assert any(report.copied and not report.is_settled for report in reports), reports
+    check_quiet(desk, CASES + COPIES, names)
 
 
 def renumber(desk):
@@ -122,40 +143,25 @@ def check_names_changing_hands(desk):
         os.mkdir(f"{desk}/{STAGES[case % len(STAGES)]}/{case}")
 
     renumbering = multiprocessing.Process(target=renumber, args=(desk,))
-    renumbering.start()
-    results = []
-    while renumbering.is_alive():
-        results.append(survey(desk, "--sweeps", "2"))
-
-    assert renumbering.exitcode == 0
-    assert not all(report.is_settled for report in results), "no survey met a rename"
-    assert all(report.total == CASES and not report.copied for report in results), results
-
-
-def subtotalled(desk):
-    """Returns each row's range by its label, with subtotals of all, two and one of the stages."""
-    command = [os.environ["PROGRAM"], "count", "moves", desk, "--sweeps", "2"]
-    for subtotal in ["all=" + ",".join(STAGES), "open=screened,offered", "new=received"]:
-        command += ["--subtotal", subtotal]
-    table = subprocess.check_output(command, text=True, timeout=120).partition("\n\n")[0]
-    rows = map(str.split, table.splitlines())
-    return {label: (int(words[0]), int(words[-1])) for label, *words in rows}
+    reports = reports_while([renumbering], lambda: hurried_survey(desk))
+    assert not all(report.is_settled for report in reports), "no survey met a rename"
+    assert all(report.total == CASES and not report.copied for report in reports), reports
 
 
 def check_subtotals_while_moving(desk):
     """Subtotals from another survey than the rows, or sums of their ranges, wouldn't agree."""
     make_desk(desk, CASES)
-    clerks = start_clerks(desk, STAGES, os.rename)
-    results = []
-    while any(process.is_alive() for process in clerks):
-        rows = subtotalled(desk)
+    staff = clerks(desk, STAGES, os.rename)
+    reports = reports_while(staff, lambda: hurried_survey(desk, *SUBTOTALS))
+    assert not any(report.copied for report in reports), reports
+
+    tables = [report.rows for report in reports]
+    for rows in tables:
         low, high = rows["received"]
         assert rows["all"] == rows["Total"] == (CASES, CASES), rows
         assert rows["new"] == (low, high) and rows["open"] == (CASES - high, CASES - low), rows
-        results.append(rows)
 
-    assert all(process.exitcode == 0 for process in clerks)
-    assert any(rows["new"][0] < rows["new"][1] for rows in results), "no survey met a move"
+    assert any(rows["new"][0] < rows["new"][1] for rows in tables), "no survey met a move"
 
 
 def delete_and_remake(old, new):
@@ -164,8 +170,7 @@ def delete_and_remake(old, new):
 
 
 if __name__ == "__main__":
-    with open("moves", "w") as moves:
-        moves.write(" <-> ".join(STAGES))
+    harness.write_moves(" <-> ".join(STAGES))
 
     totals = totals_while_moving("forward", STAGES, os.rename)
     assert totals == {CASES}, totals
@@ -183,5 +188,6 @@ if __name__ == "__main__":
     check_subtotals_while_moving("subtotalled")
 
     make_desk("large", 100_000)
-    assert survey("large") == Report(100_000, True, set())
-    assert subtotalled("large")["all"] == (100_000, 100_000)
+    check_quiet("large", 100_000)
+    report = hurried_survey("large", *SUBTOTALS)
+    assert report.rows["all"] == (100_000, 100_000) and not report.copied, report

@@ -1,8 +1,9 @@
 #!/usr/bin/env python3
 """Checks that the built program, $PROGRAM, tells a new case from a deleted one that had its inode."""
 import os
-import subprocess
 import time
+
+import harness
 
 TRIES = 50
 
@@ -16,31 +17,24 @@ def replace_case(number):
     return os.stat(new).st_ino == inode
 
 
-def skip(reason):
-    with open(os.environ["SKIP_FILE"], "w") as file:
-        file.write(reason)
-
-
 def main():
-    with open("moves", "w") as moves:
-        moves.write("received")
+    harness.write_moves("received")
     os.makedirs("desk/received/0")
-    if subprocess.check_output(["stat", "--format=%W", "desk"]).strip() == b"0":
-        return skip("this disk keeps no birth times")
+    if not harness.keeps_birth_times():
+        return harness.skip("this disk keeps no birth times")
 
     # The sweeps are 20 ms apart, so they see different cases. By inode alone, those would be one.
-    command = [os.environ["PROGRAM"], "count", "moves", "desk", "--sweeps", "2"]
     number, reports = 0, []
     for _ in range(TRIES):
         has_one_inode = True
-        with subprocess.Popen(command, stdout=subprocess.PIPE, text=True) as program:
-            while program.poll() is None:
-                has_one_inode &= replace_case(number)
-                number += 1
-                time.sleep(0.005)
-            report = program.stdout.read()
+        run = harness.start("desk", "--sweeps", "2")
+        while run.poll() is None:
+            has_one_inode &= replace_case(number)
+            number += 1
+            time.sleep(0.005)
 
-        assert program.returncode == 0, report
+        exit_code, report = harness.finish(run)
+        assert exit_code == 0, report
         if has_one_inode:
             if report.startswith("received  2\nTotal     2\n"):
                 return
@@ -48,7 +42,7 @@ def main():
             reports.append(report)
 
     assert len(reports) < 10, reports
-    skip("this disk seldom gives a new folder a deleted one's inode")
+    harness.skip("this disk seldom gives a new folder a deleted one's inode")
 
 
 main()

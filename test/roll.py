@@ -6,6 +6,8 @@ import random
 import subprocess
 import time
 
+import harness
+
 STAGES = ["received", "screened", "offered"]
 DAYS = 40
 LARGE = 1_000_000
@@ -13,10 +15,8 @@ LARGE = 1_000_000
 
 def count(desk, *options):
     """Returns the exit code, and the lines from "Since the roll" on."""
-    command = [os.environ["PROGRAM"], "count", "moves", desk, *options]
-    run = subprocess.run(command, capture_output=True, encoding="utf-8", timeout=120)
-    assert run.stderr == "", run.stderr
-    return run.returncode, run.stdout.partition("\n\nSince the roll: ")[2].splitlines()
+    exit_code, report = harness.count(desk, *options)
+    return exit_code, report.partition("\n\nSince the roll: ")[2].splitlines()
 
 
 def make_desk(desk):
@@ -122,17 +122,15 @@ def check_all_gone(desk):
 
 
 def main():
-    with open("moves", "w") as moves:
-        moves.write("received -> screened <-> offered")
+    harness.write_moves("received -> screened <-> offered")
     check_odd_names("odd")
     check_deep_stray("deep")
     check_all_gone("large")
 
-    if subprocess.check_output(["stat", "--format=%W", "moves"]).strip() == b"0":
-        with open(os.environ["SKIP_FILE"], "w") as file:
-            file.write("this disk keeps no birth times, so renames can't be followed")
-    else:
+    if harness.keeps_birth_times():
         check_days("days")
+    else:
+        harness.skip("this disk keeps no birth times, so renames can't be followed")
 
 
 main()
