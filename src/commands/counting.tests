@@ -1,5 +1,5 @@
 // The table of counts, its warning and the list of copies.
-import server/scenarios { CommandResult, run_command, start_command, wait }
+import server/scenarios { CommandResult, run_command, start_command, wait, write_file }
 import /src/main { add_cases, four_cases, four_counted, refusal, with_tool }
 
 test "count shows each stage and the total" with scenarios {
@@ -17,10 +17,24 @@ test "a folder that the moves don't name isn't a stage" with scenarios {
   })
 }
 
+test "a copy under another name is a case, and a hidden folder or a file isn't" with scenarios {
+  with_tool(() => {
+    add_cases(["received/ada", "received/ada (copy)", "received/.Trash/bo", "offered/cy"])
+    add_cases(["archive/ada"])
+    write_file("desk/screened/notes.txt", "")
+    expect run_command("count moves desk")
+      == CommandResult { stdout: "received  2\nscreened  0\noffered   1\nTotal     3\n" }
+  })
+}
+
 test "there's no count if a stage is missing" with scenarios {
   with_tool(() => {
     add_cases(["received/ada", "offered/di"])
     expect run_command("count moves desk") == refusal(`"desk/screened": no such file or folder`)
+
+    add_cases(["screened/bo"])
+    write_file("more", "received -> screened <-> offered -> hired\n")
+    expect run_command("count more desk") == refusal(`"desk/hired": no such file or folder`)
   })
 }
 

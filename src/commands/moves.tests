@@ -9,6 +9,23 @@ test "plan shows the order and the revisits" with scenarios {
   })
 }
 
+test "the moves may branch, and have CR LF, an indented comment and a lone stage" with scenarios {
+  with_tool(() => {
+    chains = "received -> screened <-> offered -> hired\r\nreceived -> rejected\r\n"
+    write_file("moves", "{chains}  # Not in use yet\r\non hold\r\n")
+    stdout = """
+      1  received
+      2  screened  revisited
+      3  offered   revisited
+      4  hired     revisited
+      5  rejected
+      6  on hold
+
+      """
+    expect run_command("plan moves") == CommandResult { stdout }
+  })
+}
+
 test "a name may have a dash or a later #, and a comment may have anything" with scenarios {
   with_tool(() => {
     comment = "# Hiring --> 2027 → onward\n"
@@ -30,6 +47,14 @@ test "moves that can't be used are refused" with scenarios {
     expect run_command("plan moves") == refusal(
       `the forward moves "b -> a -> b" go in a circle, so write one of them as a move back, with <-`
     )
+  })
+}
+
+test "a move back that's written as a forward one is refused" with scenarios {
+  with_tool(() => {
+    write_file("moves", "received -> screened -> offered\noffered -> screened\n")
+    result = run_command("plan moves")
+    expect result.exit_code == 2 and result.stdout == "" and result.stderr.contains("circle")
   })
 }
 

@@ -96,6 +96,15 @@ test "--save doesn't replace the moves" with scenarios {
   })
 }
 
+test "a file of blank lines isn't empty, and isn't a roll" with scenarios {
+  with_tool(() => {
+    add_cases(four_cases)
+    write_file("blank.csv", "\n\n")
+    expect run_command("count moves desk --save blank.csv") == not_a_roll("blank.csv")
+    expect read_file("blank.csv") == "\n\n"
+  })
+}
+
 test "--save replaces a damaged roll, or an empty file" with scenarios {
   with_tool(() => {
     add_cases(four_cases)

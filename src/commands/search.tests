@@ -45,6 +45,23 @@ test "a case that's found inside one that has left needs no attention" with scen
   })
 }
 
+test "only a gone case's first path is shown and judged" with scenarios {
+  with_tool(() => {
+    add_cases(["received/ada", "screened/di", "offered/ed", "archive/cy/bo"])
+    rows = "ada,received,\nbo,received,\ncy,screened,\ndi,screened,\ned,offered,\n"
+    expected = """
+      Since the roll: 5 before, 0 arrived, 2 gone, 3 now
+        bo: gone from received, found at archive/cy/bo
+        cy: gone from screened, found at archive/cy
+
+      """
+    expect since(rows) == (0, expected)
+
+    add_cases(["screened/di/papers/bo"])
+    expect since(rows) == (0, expected)
+  })
+}
+
 test "a case whose stage is no longer named is gone, and is found there" with scenarios {
   with_tool(() => {
     add_cases(["received/ada", "received/King, Bo", "received/ed", "screened/cy", "offered/cy"])

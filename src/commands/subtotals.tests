@@ -83,6 +83,26 @@ test "a copied case counts once in a subtotal, and widens one that it may be out
   })
 }
 
+test "a copied case may be certain in one subtotal, and in doubt in the next" with scenarios {
+  with_tool(() => {
+    add_cases(["received/ada", "received/bo", "screened/cy", "offered/cy", "offered/di"])
+    options = "--subtotal open=screened,offered --subtotal early=received,screened"
+    stdout = """
+      received       2
+      screened  0 to 1
+      offered   1 to 2
+      Total          4
+      open           2
+      early     2 to 3
+
+      Copied instead of moved:
+        cy: screened, offered
+
+      """
+    expect run_command("count moves desk {options}") == CommandResult { exit_code: 1, stdout }
+  })
+}
+
 test "a moving case counts once in a subtotal, which comes before the warning" with scenarios {
   with_six_cases(() => {
     options = "--subtotal open=received,screened,offered --subtotal ends=received,offered"
