@@ -39,9 +39,7 @@
 - A roll is malformed if its header isn't exactly `case,stage,folder`, or a row hasn't three cells, has no case or no stage, or has a `folder` that isn't in the saved form. Blank lines and repeated rows change nothing.
 - A path to save to is judged by where it leads. If it's a link, the file that it leads to is replaced.
 - A save leaves a file that it can't read untouched, and exits with 2. A file of only blank lines isn't empty, and isn't a roll.
-- The roll is saved before the report is printed, so it stays saved if printing fails.
 
 **The search for gone cases**
-- A case that's known by name is found at any folder of that name, even a stage or a counted case.
 - If the desk itself can't be opened, the search is incomplete for every gone case. A locked folder whose link count says that it has no subfolders only makes it incomplete for a case that had its device and inode.
 - The folder of a case that has left isn't "another case's folder". If cy and bo are both gone, and are found at `archive/cy` and `archive/cy/bo`, both paths are shown, but they don't make the exit code 1.
